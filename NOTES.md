@@ -1,0 +1,15 @@
+# Notes
+
+## Open questions about the spec
+- **How fast does a nested wheel go round?** Tooth counts fix how a wheel spins as it rolls, but not how fast it's pushed along. Each stage has `laps` for that, which is one lap of its track for each turn of the drive unless the caller says otherwise.
+- **Does a symmetry that reverses the pen count?** We say no. A figure of eight looks the same upside down, but only for particular lengths and angles, which aren't exact numbers. Its order is given as 1.
+- **What is a set of gears?** We take it to be rings and solid wheels, listed apart, since nothing can roll inside a solid wheel. Only pairs are suggested, and not nested trains.
+
+## What must always hold
+1. The closing period is exact: the pen is back at its start and about to repeat itself after that many turns, and no sooner.
+2. A curve is drawn once, and its last point is its first.
+3. An unfitted polyline is never further from the true curve than the tolerance, nor the curve from it.
+4. Turning a curve by one step of its symmetry gives the same curve.
+5. Suggested gears are ones that I own, and they draw the petals that I asked for. No pair that would is left out.
+6. A band stays between its outlines.
+7. A band has as many copies as I asked for, each closed, and evenly shifted.
