@@ -1,0 +1,70 @@
+// Exact fractions, for speeds and periods. Arithmetic that doesn't fit fails, and never rounds.
+
+import ./problem { Problem }
+
+// An Int that can be negated.
+pub type Whole = Int where it > Int.min_value()
+
+// A fraction in lowest terms.
+pub type Ratio { pub readonly numerator: Whole, pub readonly denominator: Int }
+  where denominator > 0
+
+pub Ratio is Equal
+
+pub Ratio is Shown {
+  fn text(self) -> Text {
+    if @denominator == 1 { "{@numerator}" } else { "{@numerator}/{@denominator}" }
+  }
+}
+
+pub const zero = Ratio { numerator: 0, denominator: 1 }
+pub const one = Ratio { numerator: 1, denominator: 1 }
+
+// A gear of 40 teeth that drives one of 24 gives it a speed of Ratio(40, 24).
+pub fn Ratio.new(numerator: Int, denominator: Int = 1) -> Ratio fails Problem {
+  claim fails == (denominator == 0 or min(numerator, denominator) == Int.min_value())
+  claim if succeeds {
+    result.numerator * denominator == numerator * result.denominator
+  }
+
+  if denominator == 0 { fail :zero_denominator }
+  common = whole(numerator).gcd(whole(denominator))
+  top = numerator / common
+  bottom = denominator / common
+  Ratio { numerator: if bottom < 0 { -top } else { top }, denominator: bottom.abs() }
+}
+
+pub fn Ratio.plus(self, other: Ratio) -> Ratio fails Problem {
+  denominator = common_multiple(@denominator, other.denominator)
+  sum = @numerator_over(denominator).checked_add(other.numerator_over(denominator))
+  Ratio(sum else fail :ratio_too_large, denominator)
+}
+
+pub fn Ratio.times(self, other: Ratio) -> Ratio fails Problem {
+  // Canceling across first means that only an answer that's too large can overflow.
+  a = Ratio(@numerator, other.denominator)
+  b = Ratio(other.numerator, @denominator)
+  Ratio(product(a.numerator, b.numerator), product(a.denominator, b.denominator))
+}
+
+// The numerator that this has when it's written over a multiple of its denominator.
+internal fn Ratio.numerator_over(self, denominator: Int) -> Whole fails Problem {
+  require denominator % @denominator == 0
+  claim if succeeds { result * @denominator == @numerator * denominator }
+
+  product(@numerator, denominator / @denominator)
+}
+
+// The least common multiple.
+pub fn common_multiple(a: Int, b: Int) -> Int fails Problem {
+  require a > 0, b > 0
+  claim if succeeds { result > 0 }
+
+  product(a / a.gcd(b), b)
+}
+
+fn product(a: Int, b: Int) -> Whole fails Problem {
+  whole(a.checked_mul(b) else fail :ratio_too_large)
+}
+
+pub fn whole(n: Int) -> Whole fails Problem { Whole.of(n) else fail :ratio_too_large }
