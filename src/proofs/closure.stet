@@ -1,0 +1,82 @@
+// Why the period that closure.stet finds is the shortest.
+
+part of closure
+
+// At any time short of the period, some arm is partway round.
+pub proof fn never_closes_sooner(speeds: [Ratio], closure: Closure, time: Ratio) {
+  require closure.is_for(speeds), time.numerator > 0
+  require every speed in speeds { makes_whole_turns(speed, time) }
+  claim time.numerator * closure.period.denominator >= closure.period.numerator * time.denominator
+
+  // The time is top/bottom of the period.
+  top = time.numerator * closure.period.denominator
+  bottom = closure.period.numerator * time.denominator
+  prove every i in 0..speeds.size { closure.cycles[i] * top % bottom == 0 } by {
+    turns_as_cycles(closure.cycles[i], speeds[i], closure.period, time)
+  }
+
+  if top < bottom { shorter_period_gives_factor(closure.cycles, top, bottom) }
+}
+
+spec fn makes_whole_turns(speed: Ratio, time: Ratio) -> Bool {
+  speed.numerator * time.numerator % (speed.denominator * time.denominator) == 0
+}
+
+proof fn turns_as_cycles(cycles: Int, speed: Ratio, period: Ratio, time: Ratio) {
+  require is_product(cycles, speed, period), makes_whole_turns(speed, time), period.numerator > 0
+  claim cycles * (time.numerator * period.denominator) % (period.numerator * time.denominator) == 0
+
+  turns = speed.numerator * time.numerator / (speed.denominator * time.denominator)
+  multiply_both_sides(
+    turns * speed.denominator * time.denominator,
+    speed.numerator * time.numerator,
+    period.numerator,
+  )
+  multiply_both_sides(
+    cycles * speed.denominator * period.denominator,
+    speed.numerator * period.numerator,
+    time.numerator,
+  )
+  prove cycles * (time.numerator * period.denominator)
+    == turns * (period.numerator * time.denominator)
+}
+
+// Euclid's algorithm shortens top/bottom of a period until it's 1/d of one, for some whole d.
+proof fn shorter_period_gives_factor(cycles: [Whole], top: Int, bottom: Int) {
+  require 0 < top < bottom, every n in cycles { n * top % bottom == 0 }
+  claim not have_no_common_factor(cycles)
+  decreases top
+
+  if bottom % top == 0 {
+    prove bottom / top > 1
+    prove every n in cycles { n % (bottom / top) == 0 } by { cancels(n, top, bottom) }
+    prove divides_all(bottom / top, cycles)
+    prove if bottom / top > Int.max_value() { divides_all(2, cycles) }
+  } else {
+    prove every n in cycles { n * (bottom % top) % bottom == 0 } by {
+      remainder_closes(n, top, bottom)
+    }
+
+    shorter_period_gives_factor(cycles, bottom % top, bottom)
+  }
+}
+
+proof fn cancels(n: Int, top: Int, bottom: Int) {
+  require 0 < top < bottom, bottom % top == 0, n * top % bottom == 0
+  claim n % (bottom / top) == 0
+
+  prove n == (n * top / bottom) * (bottom / top)
+}
+
+proof fn remainder_closes(n: Int, top: Int, bottom: Int) {
+  require 0 < top < bottom, n * top % bottom == 0
+  claim n * (bottom % top) % bottom == 0
+
+  prove n * (bottom % top) == (n - (bottom / top) * (n * top / bottom)) * bottom
+}
+
+proof fn factor_scales_up(numbers: [Whole], quotients: [Whole], common: Int, factor: Int) {
+  require common > 0, numbers.size == quotients.size
+  require every i, n in numbers { n == quotients[i] * common }
+  claim if divides_all(factor, quotients) { divides_all(factor * common, numbers) }
+}
