@@ -3,6 +3,8 @@
 
 pub module
 
+import ./src/curve
+import ./src/plane
 import ./src/problem
 import ./src/ratio
 
@@ -10,3 +12,7 @@ pub type Whole = ratio.Whole
 
 pub type Problem = problem.Problem
 pub type Ratio = ratio.Ratio
+pub type Point = plane.Point
+pub type Arm = curve.Arm
+pub type Curve = curve.Curve
+pub type Symmetry = curve.Symmetry

@@ -1,11 +1,13 @@
 // Every way in which the package refuses its input.
-pub type Problem = zero_denominator | ratio_too_large
+pub type Problem = zero_denominator | ratio_too_large | not_finite | pen_never_moves
 
 pub Problem is Shown {
   fn text(self) -> Text {
     match self {
       :zero_denominator => "a ratio's denominator can't be 0"
       :ratio_too_large => "the exact speeds or period don't fit in 64-bit integers"
+      :not_finite => "a length, an angle or a point isn't finite, or is too large to work with"
+      :pen_never_moves => "the pen never moves, so there's no curve"
     }
   }
 }

@@ -1,0 +1,11 @@
+// Points and directions. A positive angle turns from the x axis toward the y axis.
+
+import math { tau }
+import vectors { Vec2, vec2 }
+
+pub type Point = Vec2<F64>
+
+pub const origin = Point { x: 0.0, y: 0.0 }
+
+// The unit vector at an angle that's given in whole turns.
+pub fn direction(turns: F64) -> Point { vec2((tau * turns).cos(), (tau * turns).sin()) }

@@ -1,0 +1,73 @@
+import guilloche { Arm, Curve, Ratio }
+import ./model { SmallArm, arm, arms_of, as_float, distance, pen_at, point, turned }
+
+test "three arms whose speeds differ by fives have fivefold symmetry" {
+  curve = Curve([arm(6.0, 1), arm(3.0, 6), arm(2.0, -14, 90.0)])
+  expect curve.period == Ratio(1) and curve.symmetry == :order(5) and curve.reach == 11.0
+}
+
+test "an arm that stands still only moves the center" {
+  curve = Curve([arm(7.0, 0), arm(3.0, 2), arm(1.0, -4)])
+  expect curve.center == point(7.0, 0.0)
+  expect curve.period == Ratio(1, 2) and curve.symmetry == :order(3)
+}
+
+test "arms that have no length, or cancel, don't lengthen the period" {
+  idle: List<Arm> = each(
+    [arm(0.0, 1)],
+    [arm(2.0, 1, 30.0), arm(2.0, 1, 210.0)],
+    [arm(2.0, 1), arm(-2.0, 1, 3.6e15)],
+    [arm(2.0, 1), arm(2.0, 1, 120.0), arm(2.0, 1, 240.0)],
+  )
+
+  curve = Curve(idle + [arm(5.0, 6)])
+  expect curve.period == Ratio(1, 6) and curve.symmetry == :circle
+}
+
+test "a tiny arm still counts" {
+  expect Curve([arm(1e-30, 1), arm(5.0, 6)]).period == Ratio(1)
+}
+
+test "arms that draw nothing, or aren't finite, are refused" {
+  expect Curve([]) fails :pen_never_moves
+  expect Curve([arm(3.0, 0), arm(0.0, 1)]) fails :pen_never_moves
+  expect Curve([arm(each(F64.nan(), F64.infinity(), F64.max_value()), 1)]) fails :not_finite
+  expect Curve([arm(1.0, 1, each(F64.nan(), F64.infinity()))]) fails :not_finite
+}
+
+test "the curve is where the arms put the pen, in this period and the next" (
+  others: [SmallArm; 3],
+) {
+  arms = arms_of(others)
+  curve = Curve(arms)
+  for i in 0..40 {
+    fraction = F64(i) / 19
+    expect distance(curve.point_at(fraction), pen_at(arms, fraction * as_float(curve.period)))
+      < 1e-9
+  }
+}
+
+// Whether waiting 1/order of the period only turns the whole path, by some steps of 1/order.
+fn repeats_turned(arms: [Arm], curve: Curve, order: Int) -> Bool {
+  wait = as_float(curve.period) / F64(order)
+  pairs = [0.1234, 0.4711, 0.8093].map(time => {
+    (pen_at(arms, time) - curve.center, pen_at(arms, time + wait) - curve.center)
+  })
+
+  List.filled_by(order, steps => steps).any(steps => {
+    steps.gcd(order) == 1
+      and pairs.all(((now, later)) => distance(turned(now, F64(steps) / F64(order)), later) < 1e-8)
+  })
+}
+
+test "the path has the symmetry that's reported, and no higher one" (others: [SmallArm; 3]) {
+  arms = arms_of(others)
+  curve = Curve(arms)
+  match curve.symmetry {
+    :circle => expect repeats_turned(arms, curve, 211)
+    :order(order) => {
+      expect repeats_turned(arms, curve, order)
+      for higher in order + 1..order + 30 { expect not repeats_turned(arms, curve, higher) }
+    }
+  }
+}
