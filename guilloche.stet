@@ -4,6 +4,7 @@
 pub module
 
 import ./src/curve
+import ./src/gears
 import ./src/plane
 import ./src/problem
 import ./src/ratio
@@ -16,3 +17,6 @@ pub type Point = plane.Point
 pub type Arm = curve.Arm
 pub type Curve = curve.Curve
 pub type Symmetry = curve.Symmetry
+pub type Gears = gears.Gears
+pub type Stage = gears.Stage
+pub type Track = gears.Track

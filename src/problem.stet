@@ -1,5 +1,11 @@
 // Every way in which the package refuses its input.
-pub type Problem = zero_denominator | ratio_too_large | not_finite | pen_never_moves
+pub type Problem =
+  | zero_denominator
+  | ratio_too_large
+  | not_finite
+  | pen_never_moves
+  | too_few_teeth(Int)
+  | wheel_does_not_fit(Int, Int)
 
 pub Problem is Shown {
   fn text(self) -> Text {
@@ -8,6 +14,8 @@ pub Problem is Shown {
       :ratio_too_large => "the exact speeds or period don't fit in 64-bit integers"
       :not_finite => "a length, an angle or a point isn't finite, or is too large to work with"
       :pen_never_moves => "the pen never moves, so there's no curve"
+      :too_few_teeth(teeth) => "a gear can't have {teeth} teeth"
+      :wheel_does_not_fit(wheel, ring) => "a wheel of {wheel} teeth can't roll in a ring of {ring}"
     }
   }
 }

@@ -1,0 +1,95 @@
+import guilloche { Gears, Point, Ratio, Stage, Track }
+import ./model { as_float, distance, point, turned }
+
+fn pair(track: Track, wheel: Int, pen_offset: F64) -> Gears {
+  Gears { stages: [Stage { track, wheel, pen_offset }] }
+}
+
+test "a wheel of 36 on a track of 96 draws eight petals in three laps" {
+  curve = pair(each(:inside(96), :outside(96)), 36, 20.0).curve()
+  expect curve.period == Ratio(3) and curve.symmetry == :order(8)
+}
+
+test "a pen at the wheel's center draws a circle in one lap" {
+  curve = pair(:inside(96), 36, 0.0).curve()
+  expect curve.period == Ratio(1) and curve.symmetry == :circle
+}
+
+test "the classic curves satisfy their textbook equations" {
+  fraction = F64(each(0..23)) / 23
+
+  line = pair(:inside(2), 1, 1.0).curve().point_at(fraction)
+  expect line.y.abs() < 1e-12
+
+  astroid = pair(:inside(4), 1, 1.0).curve().point_at(fraction) / 4
+  expect (astroid.x.cbrt().powi(2) + astroid.y.cbrt().powi(2)).is_near(1.0, 1e-9)
+
+  cardioid = pair(:outside(1), 1, -1.0).curve().point_at(fraction) - point(1.0, 0.0)
+  expect cardioid.length_squared().is_near(2 * (cardioid.length() - cardioid.x), 1e-12)
+}
+
+test "gears that can't mesh are refused" {
+  expect pair(:inside(30), 30, 1.0).curve() fails :wheel_does_not_fit(30, 30)
+  expect pair(:inside(30), 0, 1.0).curve() fails :too_few_teeth(0)
+  expect pair(:outside(-4), 9, 1.0).curve() fails :too_few_teeth(-4)
+  expect pair(:outside(Int.max_value()), 9, 1.0).curve() fails :ratio_too_large
+  expect Gears { stages: [] }.curve() fails :pen_never_moves
+}
+
+// Rolls each wheel so that as many of its teeth as of its track's have passed the point of contact.
+fn rolled(gears: Gears, turns: F64) -> Point {
+  var hole = point(0.0, 0.0), track_angle = 0.0
+  for stage in gears.stages {
+    laps = as_float(stage.laps) * turns
+    (track, side) = match stage.track {
+      :inside(teeth) => (F64(teeth), -1.0)
+      :outside(teeth) => (F64(teeth), 1.0)
+    }
+
+    outward =
+      turned(point(gears.radius_per_tooth, 0.0), stage.start_degrees / 360 + track_angle + laps)
+    contact = hole + outward * track
+    wheel_center = contact + outward * side * F64(stage.wheel)
+    wheel_angle = track_angle + laps + side * (laps * track) / F64(stage.wheel)
+    hole =
+      wheel_center + turned(point(stage.pen_offset, 0.0), stage.pen_degrees / 360 + wheel_angle)
+    track_angle = wheel_angle
+  }
+
+  hole
+}
+
+type Teeth = Int where 1 <= it <= 12
+type Laps = Int where -3 <= it <= 3
+
+data SmallStage {
+  is_inside: Bool,
+  wheel: Teeth,
+  more: Teeth,
+  offset: u8,
+  laps: Laps,
+  degrees: (i16, i16),
+}
+
+test "nested wheels roll without slipping, and are back after the period" (
+  nested: [SmallStage; 2],
+) {
+  stages = [Stage { track: :inside(30), wheel: 18, pen_offset: 2.3 }] + nested.map(small => {
+    Stage {
+      track: if small.is_inside { :inside(small.wheel + small.more) } else { :outside(small.more) },
+      wheel: small.wheel,
+      pen_offset: F64(small.offset),
+      start_degrees: F64(small.degrees.0),
+      pen_degrees: F64(small.degrees.1),
+      laps: Ratio(small.laps, 2),
+    }
+  })
+
+  gears = Gears { stages, radius_per_tooth: 0.5 }
+  curve = gears.curve()
+  for i in 0..=17 {
+    fraction = F64(i) / 17
+    expect distance(curve.point_at(fraction), rolled(gears, fraction * as_float(curve.period)))
+      < 1e-6
+  }
+}
