@@ -1,5 +1,6 @@
 // The closed curve that a pen draws at the end of a chain of rotating arms.
 
+import math { tau }
 import ./closure { Closure }
 import ./motion { Motion, Rotor }
 import ./plane { Point, direction, origin }
@@ -23,7 +24,9 @@ pub type Curve {
   // takes one unit of time.
   internal motion: Motion,
   internal petals: Int,
-} where petals > 0
+  stride: Int,             // Each petal is drawn stride/petals of a turn on from the last.
+  internal rounding: F64,  // A bound on the rounding error in a traced point.
+} where 0 <= stride < petals
 
 pub fn Curve.new(arms: [Arm]) -> Curve fails Problem {
   total_length = arms.sum(arm => arm.length.abs())
@@ -43,6 +46,10 @@ pub fn Curve.new(arms: [Arm]) -> Curve fails Problem {
     Rotor { start: starts[i] / reach, turns: F64(closure.cycles[i]) / F64(petals) }
   })
 
+  // An angle's rounding error grows with the turns that have been made.
+  travel = rotors.sum(rotor => rotor.start.length() * tau * rotor.turns.abs())
+  rounding = 2 * rounding_of_sum(arms) + 4 * F64.epsilon() * travel * reach + F64.smallest_normal()
+
   Curve {
     period: closure.period,
     symmetry: if order == 0 { :circle } else { :order(order) },
@@ -50,12 +57,40 @@ pub fn Curve.new(arms: [Arm]) -> Curve fails Problem {
     reach,
     motion: Motion { rotors },
     petals,
+    stride: closure.cycles[0].floor_mod(petals),
+    rounding,
   }
 }
 
 // The point of the true curve after a fraction of its period.
 pub fn Curve.point_at(self, fraction: F64) -> Point {
   @center + @motion.position(fraction.floor_mod(1.0) * F64(@petals)) * @reach
+}
+
+// Traces one period as a polyline that's within `tolerance` of the curve, and ends on its first
+// point. One petal is sampled and the rest are copies, so the polyline has the curve's symmetry.
+//
+// A few nested gears can take billions of turns to close, so set max_points if others choose them.
+pub fn Curve.trace(self, tolerance: F64, max_points: Int = Int.max_value()) -> List<Point>
+    fails Problem {
+  claim if succeeds { plane.is_closed(result) and result.size <= max_points }
+
+  if not (tolerance >= 2 * @rounding) { fail :tolerance_too_fine(2 * @rounding) }
+  if max_points < 1 { fail :too_many_points(max_points) }
+  petal = @motion.sample((tolerance - @rounding) / @reach, (max_points - 1) / @petals)
+    else fail :too_many_points(max_points)
+
+  var points = List<Point>(), place = 0
+  for done in 0..@petals {
+    invariant points.size == done * (petal.size - 1)
+
+    placement = direction(F64(place) / F64(@petals)) * @reach
+    for sample in petal[..petal.size - 1] { points.push(@center + sample.point.rotate(placement)) }
+    place = (place - @petals + @stride).floor_mod(@petals)
+  }
+
+  points.push(points[0])
+  points
 }
 
 // Arms of one speed act as a single arm. One that comes to nothing is left out, since its speed

@@ -9,3 +9,7 @@ pub const origin = Point { x: 0.0, y: 0.0 }
 
 // The unit vector at an angle that's given in whole turns.
 pub fn direction(turns: F64) -> Point { vec2((tau * turns).cos(), (tau * turns).sin()) }
+
+pub spec fn is_closed(polyline: [Point]) -> Bool {
+  polyline.size >= 2 and identical(polyline[0], polyline[polyline.size - 1])
+}

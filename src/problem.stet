@@ -6,6 +6,8 @@ pub type Problem =
   | pen_never_moves
   | too_few_teeth(Int)
   | wheel_does_not_fit(Int, Int)
+  | tolerance_too_fine(F64)
+  | too_many_points(Int)
 
 pub Problem is Shown {
   fn text(self) -> Text {
@@ -16,6 +18,9 @@ pub Problem is Shown {
       :pen_never_moves => "the pen never moves, so there's no curve"
       :too_few_teeth(teeth) => "a gear can't have {teeth} teeth"
       :wheel_does_not_fit(wheel, ring) => "a wheel of {wheel} teeth can't roll in a ring of {ring}"
+      :tolerance_too_fine(finest) =>
+        "the tolerance has to be at least {finest}, because of rounding"
+      :too_many_points(limit) => "it would take more points than max_points, which is {limit}"
     }
   }
 }

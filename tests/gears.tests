@@ -1,9 +1,5 @@
 import guilloche { Gears, Point, Ratio, Stage, Track }
-import ./model { as_float, distance, point, turned }
-
-fn pair(track: Track, wheel: Int, pen_offset: F64) -> Gears {
-  Gears { stages: [Stage { track, wheel, pen_offset }] }
-}
+import ./model { as_float, distance, pair, point, turned }
 
 test "a wheel of 36 on a track of 96 draws eight petals in three laps" {
   curve = pair(each(:inside(96), :outside(96)), 36, 20.0).curve()

@@ -1,7 +1,7 @@
 // Slow, plain versions of what the package computes, which call none of its geometry, and small
 // inputs to compare the two on.
 
-import guilloche { Arm, Point, Ratio }
+import guilloche { Arm, Gears, Point, Ratio, Stage, Track }
 import math { tau }
 
 pub fn point(x: F64, y: F64) -> Point { Point { x, y } }
@@ -43,4 +43,41 @@ pub fn arms_of(others: [SmallArm; 3]) -> List<Arm> {
 
 pub fn arm(length: F64, speed: Int, start_degrees: F64 = 0.0) -> Arm {
   Arm { length, speed: Ratio(speed), start_degrees }
+}
+
+pub fn distance_to_segment(p: Point, a: Point, b: Point) -> F64 {
+  span = b - a
+  share = if a == b { 0.0 } else { ((p - a).dot(span) / span.dot(span)).clamp(0.0, 1.0) }
+  (p - a - span * share).length()
+}
+
+// Whether every point is near the polyline. Each search begins at the segment that matched last.
+pub fn stay_near(points: [Point], polyline: [Point], limit: F64) -> Bool {
+  segments = polyline.size - 1
+  var at = 0
+  for p in points {
+    var tried = 0
+    while not (distance_to_segment(p, polyline[at], polyline[at + 1]) <= limit) {
+      tried += 1
+      if tried == segments { return false }
+      at = (at + 1) % segments
+    }
+  }
+
+  true
+}
+
+// The polyline's points, with more along each segment.
+pub fn filled_in(polyline: [Point]) -> List<Point> {
+  List.filled_by((polyline.size - 1) * 4, i => {
+    polyline[i / 4].mix(polyline[i / 4 + 1], F64(i % 4) / 4)
+  })
+}
+
+pub fn segment_lengths(polyline: [Point]) -> List<F64> {
+  List.filled_by(polyline.size - 1, i => distance(polyline[i], polyline[i + 1]))
+}
+
+pub fn pair(track: Track, wheel: Int, pen_offset: F64) -> Gears {
+  Gears { stages: [Stage { track, wheel, pen_offset }] }
 }

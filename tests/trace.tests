@@ -1,0 +1,85 @@
+import math { tau }
+
+import guilloche { Arm, Curve }
+import ./model {
+  SmallArm, arm, arms_of, as_float, distance, filled_in, pair, pen_at, point, segment_lengths,
+  stay_near, turned,
+}
+
+// Compares the polyline with the arms' own path, sampled densely, in both directions.
+fn follows(arms: [Arm], tolerance: F64) -> Bool {
+  curve = Curve(arms)
+  polyline = curve.trace(tolerance)
+  steps = polyline.size * 23
+  path = List.filled_by(steps + 1, i => pen_at(arms, as_float(curve.period) * F64(i) / F64(steps)))
+  stay_near(path, polyline, tolerance) and stay_near(filled_in(polyline), path, tolerance)
+}
+
+type Halvings = Int where 0 <= it <= 9
+
+test "a polyline is within the tolerance" (others: [SmallArm; 3], halvings: Halvings) {
+  expect follows(arms_of(others), 16.0.ldexp(-halvings))
+}
+
+test "so it is at cusps, at reversals, through the center and round small fast loops" {
+  arms: List<Arm> = each(
+    pair(:inside(4), 1, 1.0).arms(),
+    pair(:outside(1), 1, 1.0).arms(),
+    [arm(1.0, 1, 17.0), arm(1.0, -1)],
+    pair(:inside(7), 3, 4.0).arms(),
+    [arm(10.0, 1), arm(1.0, 2), arm(0.02, 256)],
+  )
+
+  expect follows(arms, each(50.0, 0.5, 0.01, 0.0001))
+}
+
+test "a curve is traced once, and ends on its first point" {
+  // A hypocycloid's length is 8 (R - r) r / R for each cusp, and this one has eight.
+  (offset, length) = each((36.0, 8.0 * 60 * 36 / 96 * 8), (0.0, tau * 60))
+  polyline = pair(:inside(96), 36, offset).curve().trace(1e-5)
+  expect segment_lengths(polyline).sum().is_near(length, 1e-3)
+  expect polyline.first() == polyline.last()
+}
+
+test "points are closer together where the curve bends" {
+  ellipse = Curve([arm(55.0, 1), arm(45.0, -1)]).trace(0.001)
+  lengths = segment_lengths(ellipse)
+  flattest = ellipse.find_where(p => p.x < 0.0) else panic("it goes all the way round")
+  expect lengths[flattest] > 20 * lengths[0]
+}
+
+test "a circle takes few more points than the fewest that would do" {
+  tolerance = each(1e-3, 1e-7)
+  fewest = tau / (2 * (1.0 - tolerance).acos())
+  expect F64(Curve([arm(1.0, 1)]).trace(tolerance).size) < 1.15 * fewest
+}
+
+test "the polyline has the curve's symmetry" {
+  polyline = pair(:inside(96), 36, 20.0).curve().trace(0.5)
+  petal = (polyline.size - 1) / 8
+  for i in petal..polyline.size {
+    expect distance(polyline[i], turned(polyline[i - petal], 3.0 / 8)) < 1e-12
+  }
+}
+
+test "the unit of length doesn't matter" {
+  unit = 1.0.ldexp(each(-900, 900))
+  scaled = Curve([arm(3 * unit, 1), arm(unit, -4)]).trace(0.01 * unit)
+  expect scaled.map(p => p / unit) == Curve([arm(3.0, 1), arm(1.0, -4)]).trace(0.01)
+}
+
+test "a tolerance that can't be met is refused" {
+  curve = Curve([arm(1e9, 0), arm(1.0, 1)])
+  expect curve.trace(each(0.0, -1.0, F64.nan(), 1e-8)) fails :tolerance_too_fine(_)
+  expect curve.trace(F64.infinity()).size == 5
+}
+
+test "max_points is exact, and refuses a huge curve at once" {
+  curve = pair(:inside(96), 36, 20.0).curve()
+  size = curve.trace(0.01).size
+  expect curve.trace(0.01, max_points: size).size == size
+  expect curve.trace(0.01, max_points: each(size - 1, 0, Int.min_value())) fails :too_many_points(_)
+
+  huge = pair(:inside(1_000_000_000_039), 7, 5.0).curve()
+  expect huge.trace(1.0, max_points: 1000) fails :too_many_points(1000)
+}
