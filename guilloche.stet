@@ -5,6 +5,7 @@ pub module
 
 import ./src/curve
 import ./src/gears
+import ./src/kit
 import ./src/plane
 import ./src/problem
 import ./src/ratio
@@ -20,3 +21,5 @@ pub type Symmetry = curve.Symmetry
 pub type Gears = gears.Gears
 pub type Stage = gears.Stage
 pub type Track = gears.Track
+pub type Kit = kit.Kit
+pub type Pairing = kit.Pairing

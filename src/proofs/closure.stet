@@ -61,14 +61,14 @@ proof fn shorter_period_gives_factor(cycles: [Whole], top: Int, bottom: Int) {
   }
 }
 
-proof fn cancels(n: Int, top: Int, bottom: Int) {
+internal proof fn cancels(n: Int, top: Int, bottom: Int) {
   require 0 < top < bottom, bottom % top == 0, n * top % bottom == 0
   claim n % (bottom / top) == 0
 
   prove n == (n * top / bottom) * (bottom / top)
 }
 
-proof fn remainder_closes(n: Int, top: Int, bottom: Int) {
+internal proof fn remainder_closes(n: Int, top: Int, bottom: Int) {
   require 0 < top < bottom, n * top % bottom == 0
   claim n * (bottom % top) % bottom == 0
 
