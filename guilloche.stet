@@ -6,6 +6,7 @@ pub module
 import ./src/curve
 import ./src/gears
 import ./src/kit
+import ./src/outline
 import ./src/plane
 import ./src/problem
 import ./src/ratio
@@ -23,3 +24,4 @@ pub type Stage = gears.Stage
 pub type Track = gears.Track
 pub type Kit = kit.Kit
 pub type Pairing = kit.Pairing
+pub type Outline = outline.Outline

@@ -8,6 +8,7 @@ pub type Problem =
   | wheel_does_not_fit(Int, Int)
   | tolerance_too_fine(F64)
   | too_many_points(Int)
+  | impossible_shape
 
 pub Problem is Shown {
   fn text(self) -> Text {
@@ -21,6 +22,7 @@ pub Problem is Shown {
       :tolerance_too_fine(finest) =>
         "the tolerance has to be at least {finest}, because of rounding"
       :too_many_points(limit) => "it would take more points than max_points, which is {limit}"
+      :impossible_shape => "an outline needs at least three sides, and sizes that enclose some area"
     }
   }
 }

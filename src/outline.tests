@@ -1,0 +1,33 @@
+fn is_at(p: Point, x: F64, y: F64) -> Bool { (p - Point { x, y }).length() < 1e-12 }
+
+test "an ellipse has the width and height that it was given" {
+  points = Outline.ellipse(10.0, 4.0, sides: 4).points
+  expect points.size == 4 and is_at(points[0], 5.0, 0.0) and is_at(points[1], 0.0, 2.0)
+}
+
+test "a scalloped outline alternates crests and troughs" {
+  radii = Outline.scalloped(10.0, 2.0, 3, sides_per_lobe: 2).points.map(p => p.length().round_to(9))
+  expect radii == [12.0, 8.0, 12.0, 8.0, 12.0, 8.0]
+}
+
+test "a rectangle's corners are round or sharp, with the same number of points" {
+  (round, sharp) = (Outline.rectangle(10.0, 6.0, 1.0).points, Outline.rectangle(10.0, 6.0).points)
+  expect is_at(round[0], 5.0, 2.0) and is_at(round[32], 4.0, 3.0) and is_at(round[33], -4.0, 3.0)
+  expect sharp.size == round.size and sharp.all(p => is_at(p.abs(), 5.0, 3.0))
+}
+
+test "an outline that runs backward is turned round" {
+  [a, b, c] = Outline.circle(1.0, sides: 3).points else panic("it's a triangle")
+  expect Outline { points: each([a, b, c], [a, c, b]) }.forward() == [a, b, c]
+  expect Outline { points: [a, b, a] }.forward() fails :impossible_shape
+  expect Outline { points: [] }.forward() fails :impossible_shape
+  expect Outline { points: [a, b, c * F64.nan()] }.forward() fails :not_finite
+}
+
+test "shapes that can't exist are refused" {
+  expect Outline.circle(each(0.0, -1.0, F64.nan(), F64.infinity())) fails :impossible_shape
+  expect Outline.circle(1.0, sides: 2) fails :impossible_shape
+  expect Outline.scalloped(5.0, -5.0, 6) fails :impossible_shape
+  expect Outline.scalloped(5.0, 1.0, 0) fails :impossible_shape
+  expect Outline.rectangle(10.0, 6.0, each(3.1, -1.0)) fails :impossible_shape
+}
