@@ -4,6 +4,7 @@
 pub module
 
 import ./src/curve
+import ./src/frame
 import ./src/gears
 import ./src/kit
 import ./src/outline
@@ -25,3 +26,4 @@ pub type Track = gears.Track
 pub type Kit = kit.Kit
 pub type Pairing = kit.Pairing
 pub type Outline = outline.Outline
+pub type Frame = frame.Frame

@@ -13,3 +13,13 @@ pub fn direction(turns: F64) -> Point { vec2((tau * turns).cos(), (tau * turns).
 pub spec fn is_closed(polyline: [Point]) -> Bool {
   polyline.size >= 2 and identical(polyline[0], polyline[polyline.size - 1])
 }
+
+// The angle of a vector in turns, from -1/2 to 1/2.
+pub fn bearing(p: Point) -> F64 { p.y.atan2(p.x) / tau }
+
+// Among these points, two that are closer than this are taken to differ only by rounding.
+pub fn resolution(points: [Point]) -> F64 {
+  var extent = 0.0
+  for p in points { extent = max(extent, p.max_abs_component()) }
+  extent * 1e-12
+}

@@ -1,3 +1,5 @@
+import ./plane { Point }
+
 // Every way in which the package refuses its input.
 pub type Problem =
   | zero_denominator
@@ -9,6 +11,10 @@ pub type Problem =
   | tolerance_too_fine(F64)
   | too_many_points(Int)
   | impossible_shape
+  | not_around_center
+  | outlines_not_nested
+  | point_counts_differ(Int, Int)
+  | folds_near(Point)
 
 pub Problem is Shown {
   fn text(self) -> Text {
@@ -23,6 +29,12 @@ pub Problem is Shown {
         "the tolerance has to be at least {finest}, because of rounding"
       :too_many_points(limit) => "it would take more points than max_points, which is {limit}"
       :impossible_shape => "an outline needs at least three sides, and sizes that enclose some area"
+      :not_around_center => "every ray from the center has to cross each outline exactly once"
+      :outlines_not_nested =>
+        "the inner outline has to be inside the outer one, without touching it"
+      :point_counts_differ(inner, outer) =>
+        "outlines of {inner} and {outer} points can't be joined point to point"
+      :folds_near(p) => "the frame folds over or is inside out near ({p.x}, {p.y})"
     }
   }
 }

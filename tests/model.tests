@@ -1,7 +1,7 @@
 // Slow, plain versions of what the package computes, which call none of its geometry, and small
 // inputs to compare the two on.
 
-import guilloche { Arm, Gears, Point, Ratio, Stage, Track }
+import guilloche { Arm, Gears, Outline, Point, Ratio, Stage, Track }
 import math { tau }
 
 pub fn point(x: F64, y: F64) -> Point { Point { x, y } }
@@ -81,3 +81,17 @@ pub fn segment_lengths(polyline: [Point]) -> List<F64> {
 pub fn pair(track: Track, wheel: Int, pen_offset: F64) -> Gears {
   Gears { stages: [Stage { track, wheel, pen_offset }] }
 }
+
+pub fn polygon(corners: [(Int, Int)]) -> Outline {
+  Outline { points: corners.map(((x, y)) => point(F64(x), F64(y))) }
+}
+
+// The inner and outer outlines of a border round a U, which no center sees all of.
+pub fn horseshoe() -> (Outline, Outline) {
+  (
+    polygon([(2, 2), (28, 2), (28, 28), (22, 28), (22, 8), (8, 8), (8, 28), (2, 28)]),
+    polygon([(0, 0), (30, 0), (30, 30), (20, 30), (20, 10), (10, 10), (10, 30), (0, 30)]),
+  )
+}
+
+pub fn closed(outline: Outline) -> List<Point> { outline.points + [outline.points[0]] }

@@ -1,0 +1,61 @@
+import guilloche { Frame, Outline }
+import ./model { closed, distance, horseshoe, point, polygon, stay_near, turned }
+
+test "a frame between circles is in polar coordinates, wherever its center is" {
+  center = point(each(0.0, 500.0), 0.0)
+  inner = Outline { points: Outline.circle(10.0).points.map(p => p + center).reversed() }
+  outer = Outline { points: closed(Outline.circle(20.0, sides: 500)).map(p => p + center) }
+  frame = Frame.around(inner, outer, center)
+  for i in -20..40 {
+    along = F64(i) / 17
+    expect distance(frame.point_at(along, 0.25), center + turned(point(12.5, 0.0), along)) < 1e-3
+  }
+}
+
+test "a frame's edges are its outlines" {
+  (inner, outer) = (Outline.scalloped(10.0, 2.0, 7), Outline.rectangle(60.0, 30.0))
+  frame = Frame.around(inner, outer)
+  (across, outline) = each((0.0, inner), (1.0, outer))
+  expect stay_near(
+    List.filled_by(999, i => frame.point_at(F64(i) / 999, across)),
+    closed(outline),
+    1e-9,
+  )
+}
+
+test "a border is measured by distance from its first corner" {
+  frame = Frame.point_to_point(Outline.rectangle(28.0, 8.0), Outline.rectangle(32.0, 12.0))
+  expect frame.length == 80.0
+  expect frame.point_at(0.0, 1.0) == point(16.0, 6.0)
+  expect frame.point_at(15.0 / 80, 0.5) == point(0.0, 5.0)
+  expect frame.point_at(35.0 / 80, 0.0) == point(-14.0, 0.0)
+  expect frame.point_at(F64.nan(), 0.0) fails :not_finite
+}
+
+test "a shape with no center can only be joined point to point" {
+  (inner, outer) = horseshoe()
+  expect Frame.around(inner, outer, point(15.0, 5.0)) fails :not_around_center
+  expect Frame.point_to_point(inner, outer).length == 152.0
+}
+
+test "an outline has to go round the center once" {
+  circle = Outline.circle(5.0).points
+  inner = each(
+    Outline { points: circle + circle },
+    polygon([(1, 1), (3, 1), (1, 3)]),
+    polygon([(-1, 0), (1, 0), (0, 3)]),
+    polygon([(0, 0), (-1, 3), (-1, -3)]),
+  )
+
+  expect Frame.around(inner, Outline.circle(9.0)) fails :not_around_center
+}
+
+test "outlines that are swapped, cross or touch are refused" {
+  outer = Outline.circle(10.0)
+  inner = each(Outline.circle(11.0), Outline.ellipse(8.0, 22.0))
+  expect Frame.around(inner, outer) fails :outlines_not_nested
+  expect Frame.point_to_point(inner, outer) fails :folds_near(_)
+  expect Frame.around(outer, outer) fails :outlines_not_nested
+  expect Frame.point_to_point(outer, outer) fails :outlines_not_nested
+  expect Frame.point_to_point(Outline.circle(5.0, 6), outer) fails :point_counts_differ(6, 360)
+}
