@@ -16,6 +16,10 @@ pub fn Motion.position(self, time: F64) -> Point {
   sum
 }
 
+pub fn Motion.fastest_turns(self) -> F64 {
+  @rotors.map(rotor => rotor.turns.abs()).max() else panic("a motion has a rotor")
+}
+
 fn Motion.acceleration(self, time: F64) -> Point {
   var sum = origin
   for rotor in @rotors { sum -= rotor.at(time) * (tau * rotor.turns).powi(2) }
@@ -29,7 +33,7 @@ fn Motion.max_jerk(self) -> F64 {
 
 pub data Sample { time: F64, point: Point }
 
-pub fn Motion.sample_at(self, time: F64) -> Sample { Sample { time, point: @position(time) } }
+fn Motion.sample_at(self, time: F64) -> Sample { Sample { time, point: @position(time) } }
 
 // However loose the tolerance, a circle doesn't collapse to a line or a dot.
 const longest_step = 0.25

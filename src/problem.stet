@@ -15,6 +15,7 @@ pub type Problem =
   | outlines_not_nested
   | point_counts_differ(Int, Int)
   | folds_near(Point)
+  | curve_is_a_circle
 
 pub Problem is Shown {
   fn text(self) -> Text {
@@ -35,6 +36,7 @@ pub Problem is Shown {
       :point_counts_differ(inner, outer) =>
         "outlines of {inner} and {outer} points can't be joined point to point"
       :folds_near(p) => "the frame folds over or is inside out near ({p.x}, {p.y})"
+      :curve_is_a_circle => "a circle has no rise and fall to stretch across a band"
     }
   }
 }

@@ -1,0 +1,118 @@
+// A curve unrolled about its center, so that its angle runs along a band and its radius across.
+
+import math { tau }
+
+import ./curve { Curve }
+import ./frame { Spot }
+import ./plane { Point, bearing }
+import ./problem { Problem }
+
+// One petal, whose `across` spans 0 to 1. The next petal begins advance/petals of a lap further on.
+pub type Wave { petal: List<Spot>, pub readonly petals: Int, advance: F64 }
+
+// Samples the curve finely enough to look smooth when a lap of it is stretched to `size`.
+pub fn Wave.new(curve: Curve, size: Point, tolerance: F64, max_points: Int) -> Wave fails Problem {
+  // Any rise and fall of the radius is at most twice as fast as the fastest arm.
+  steps = (32 * curve.motion.fastest_turns()).ceil().to_int() else fail :too_many_points(max_points)
+  if steps > max_points / curve.petals { fail :too_many_points(max_points) }
+
+  rough = List.filled_by(steps + 1, i => Polar.of(curve, F64(i) / F64(steps)))
+  (low, high) = radius_range(rough)
+  noise = curve.rounding / curve.reach
+  if high - low <= 2 * noise { fail :curve_is_a_circle }
+
+  stretch = Stretch { per_lap: size.x, per_radius: size.y / (high - low), tolerance, noise }
+  samples =
+    stretch.refine(curve, rough, max_points / curve.petals) else fail :too_many_points(max_points)
+  Wave.of_samples(samples, curve.petals)
+}
+
+fn Wave.of_samples(samples: [Polar], petals: Int) -> Wave {
+  kept = samples[..samples.size - 1]  // The last sample is the next petal's first.
+  (low, high) = radius_range(kept)
+  var petal = List<Spot>(), along = samples[0].bearing
+  for i, sample in kept {
+    petal.push(Spot { along, across: (sample.radius - low) / (high - low) })
+    along += sample.sweep_to(samples[i + 1])
+  }
+
+  Wave { petal, petals, advance: ((along - samples[0].bearing) * F64(petals)).round() }
+}
+
+// The whole curve, moved along by `shift` laps. The last spot is whole laps on from the first.
+pub fn Wave.spots(self, shift: F64) -> List<Spot> {
+  List.filled_by(@petal.size * @petals + 1, i => {
+    spot = @petal[i % @petal.size]
+    Spot { ..spot, along: spot.along + shift + F64(i / @petal.size) * @advance / F64(@petals) }
+  })
+}
+
+data Polar { time: F64, bearing: F64, radius: F64 }
+
+fn Polar.of(curve: Curve, time: F64) -> Polar {
+  point = curve.motion.position(time)
+  Polar { time, bearing: bearing(point), radius: point.length() }
+}
+
+// The shorter way round, in turns.
+fn Polar.sweep_to(self, other: Polar) -> F64 {
+  sweep = other.bearing - @bearing
+  sweep - sweep.round()
+}
+
+fn radius_range(samples: [Polar]) -> (F64, F64) {
+  var low = F64.infinity(), high = 0.0
+  for sample in samples {
+    low = min(low, sample.radius)
+    high = max(high, sample.radius)
+  }
+
+  (low, high)
+}
+
+// How the unrolled curve is magnified. `noise` is the rounding error in a point before that.
+data Stretch { per_lap: F64, per_radius: F64, tolerance: F64, noise: F64 }
+
+// Halves each step until it's straight enough. Returns none if that takes more than max_steps.
+fn Stretch.refine(self, curve: Curve, rough: [Polar], max_steps: Int) -> List<Polar>? {
+  var done = copy rough[..1], ahead = rough[1..].reversed()
+  while ahead.pop() is some(next) {
+    last = done[done.size - 1]
+    if @is_straight(curve, last, next) {
+      if done.size > max_steps { return none }
+      done.push(next)
+    } else {
+      ahead.extend([next, Polar.of(curve, (last.time + next.time) / 2)])
+    }
+  }
+
+  done
+}
+
+fn Stretch.is_straight(self, curve: Curve, from: Polar, to: Polar) -> Bool {
+  // Where the pen goes through the center, its bearing jumps however short the step is.
+  radius = max(from.radius, to.radius)
+  if radius <= 4 * @noise { return true }
+
+  // A wide sweep might have gone the other way round.
+  if from.sweep_to(to).abs() > 0.125 { return false }
+
+  blur = 4 * @noise * (@per_lap / (tau * radius) + @per_radius)
+  chord = @offset(from, to)
+
+  // One probe in the middle would miss an S.
+  [1.0 / 3, 2.0 / 3].all(share => {
+    probe = Polar.of(curve, from.time + (to.time - from.time) * share)
+    distance_to_chord(@offset(from, probe), chord) <= @tolerance + blur
+  })
+}
+
+fn Stretch.offset(self, from: Polar, to: Polar) -> Point {
+  Point { x: from.sweep_to(to) * @per_lap, y: (to.radius - from.radius) * @per_radius }
+}
+
+// The chord starts at the origin.
+fn distance_to_chord(point: Point, chord: Point) -> F64 {
+  heading = chord.normalize_or_zero()
+  (point - heading * point.dot(heading).clamp(0.0, chord.length())).length()
+}

@@ -1,0 +1,39 @@
+import ./curve { Arm }
+import ./ratio { Ratio }
+
+const size = Point { x: 600.0, y: 20.0 }
+
+fn wave_of(arms: [(F64, Int)], tolerance: F64 = 0.01, max_points: Int = 100_000) -> Wave {
+  Wave(
+    Curve(arms.map(((length, speed)) => Arm { length, speed: Ratio(speed) })),
+    size,
+    tolerance,
+    max_points,
+  )
+}
+
+test "a wave spans the band, and goes round as often as the longer arm does" {
+  (length, laps) = each((1e-9, 3.0), (0.999999, 3.0), (1.000001, -5.0), (4.0, -5.0))
+  spots = wave_of([(1.0, 3), (length, -5)], each(0.01, 1000.0)).spots(0.25)
+  levels = spots.map(spot => spot.across)
+  expect levels.min() == 0.0 and levels.max() == 1.0
+  expect spots.first() == Spot { along: 0.25, across: 1.0 }
+  expect spots.last() == Spot { along: 0.25 + laps, across: 1.0 }
+}
+
+test "a pass through the center is a run along the inner edge" {
+  spots = wave_of([(1.0, 1), (1.0, each(-1, -4, 2))], 1e-4).spots(0.0)
+  jumps = List
+    .filled_by(spots.size - 1, i => (spots[i], spots[i + 1]))
+    .filter(((a, b)) => (a.along - b.along).abs() > 0.125)
+
+  expect jumps.size > 0 and jumps.all(((a, b)) => max(a.across, b.across) < 1e-9)
+}
+
+test "a circle has nothing to unroll" {
+  expect wave_of([(1.0, 1), (each(0.0, 1e-30), 5)]) fails :curve_is_a_circle
+}
+
+test "a wave stops at max_points" {
+  expect wave_of([(1.0, 1), (0.5, each(5, 1 << 62))], 1e-9, 1000) fails :too_many_points(1000)
+}
