@@ -3,6 +3,7 @@
 
 pub module
 
+import ./src/band
 import ./src/curve
 import ./src/frame
 import ./src/gears
@@ -27,3 +28,4 @@ pub type Kit = kit.Kit
 pub type Pairing = kit.Pairing
 pub type Outline = outline.Outline
 pub type Frame = frame.Frame
+pub type Band = band.Band

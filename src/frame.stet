@@ -113,3 +113,57 @@ pub fn Frame.point_at(self, along: F64, across: F64) -> Point fails Problem {
   if not (along.is_finite() and across.is_finite()) { fail :not_finite }
   @point_in_cell(@locate(Spot { along: along.floor_mod(1.0), across }))
 }
+
+// Bends a path round the frame and closes it. The last spot has to be whole laps on from the first.
+// There's a point wherever the path crosses a rung, so that no segment cuts a corner.
+internal fn Frame.fit(self, path: [Spot], tolerance: F64, max_points: Int) -> List<Point>? {
+  claim if result is some(points) { plane.is_closed(points) and points.size <= max_points }
+
+  var at = @locate(path[0])
+  var points: List<Point> = [@point_in_cell(at)]
+  for i in 1..path.size {
+    target = @locate(path[i])
+    while at.cell != target.cell {
+      (side, step) = if at.cell < target.cell { (1, 1) } else { (0, -1) }
+      across = across_at(@rung(at.cell + side).along, path[i - 1], path[i])
+      @draw(at, Place { ..at, share: F64(side), across }, tolerance, edit points)
+      at = Place { cell: at.cell + step, share: F64(1 - side), across }
+    }
+
+    @draw(at, target, tolerance, edit points)
+    at = target
+    if points.size > max_points { return none }
+  }
+
+  // The path's end differs from its start only by rounding.
+  if points.size > 1 { _ = points.pop() }
+  points.push(points[0])
+  if points.size <= max_points { points } else { none }
+}
+
+// Adds a line within one cell, without its first point. The line bows unless the cell is a
+// parallelogram, and n pieces leave 1/n² of that bow.
+fn Frame.draw(self, from: Place, to: Place, tolerance: F64, edit points: List<Point>) {
+  twist = (@rung(from.cell + 1).span() - @rung(from.cell).span()).length()
+  (run, rise) = (to.share - from.share, to.across - from.across)
+  bow = twist * (run * rise).abs() / 4
+  pieces =
+    1 + ((bow / tolerance).sqrt().to_int() else panic("the tolerance isn't below the resolution"))
+  for i in 1..=pieces {
+    done = F64(i) / F64(pieces)
+    point = @point_in_cell(Place {
+      ..from,
+      share: from.share + run * done,
+      across: from.across + rise * done,
+    })
+
+    if (point - points[points.size - 1]).length() > @resolution { points.push(point) }
+  }
+}
+
+// Where the line between two spots crosses a rung. If it runs almost along the rung, rounding can
+// put that past either end, which the clamp undoes.
+fn across_at(along: F64, from: Spot, to: Spot) -> F64 {
+  share = ((along - from.along) / (to.along - from.along)).clamp(0.0, 1.0)
+  from.across + (to.across - from.across) * share
+}

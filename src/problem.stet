@@ -16,6 +16,7 @@ pub type Problem =
   | point_counts_differ(Int, Int)
   | folds_near(Point)
   | curve_is_a_circle
+  | too_few_copies(Int)
 
 pub Problem is Shown {
   fn text(self) -> Text {
@@ -37,6 +38,7 @@ pub Problem is Shown {
         "outlines of {inner} and {outer} points can't be joined point to point"
       :folds_near(p) => "the frame folds over or is inside out near ({p.x}, {p.y})"
       :curve_is_a_circle => "a circle has no rise and fall to stretch across a band"
+      :too_few_copies(copies) => "a band can't have {copies} copies"
     }
   }
 }

@@ -95,3 +95,22 @@ pub fn horseshoe() -> (Outline, Outline) {
 }
 
 pub fn closed(outline: Outline) -> List<Point> { outline.points + [outline.points[0]] }
+
+// Counts the edges that a ray to the right crosses.
+fn is_inside(p: Point, edge: [Point]) -> Bool {
+  var inside = false
+  for i in 1..edge.size {
+    (a, b) = (edge[i - 1], edge[i])
+    if (a.y > p.y) != (b.y > p.y) and p.x < a.x + (p.y - a.y) / (b.y - a.y) * (b.x - a.x) {
+      inside = not inside
+    }
+  }
+
+  inside
+}
+
+pub fn stay_between(points: [Point], inner: Outline, outer: Outline) -> Bool {
+  (hole, rim) = (closed(inner), closed(outer))
+  stay_near(points.filter(p => is_inside(p, hole)), hole, 1e-9)
+    and stay_near(points.filter(p => not is_inside(p, rim)), rim, 1e-9)
+}

@@ -1,0 +1,46 @@
+// Evenly shifted copies of a curve, fitted between two outlines.
+
+import ./curve { Curve }
+import ./frame { Frame }
+import ./plane { Point }
+import ./problem { Problem }
+import ./wave { Wave }
+
+// Each strand is a polyline that ends on its first point.
+pub data Band { strands: List<List<Point>> }
+
+// The curve's angle about its center becomes distance round the frame, and its radius is stretched
+// to reach from the inner outline to the outer. The copies share out the gap from one petal to the
+// next, since a shift by a whole petal would draw the same line again.
+//
+// The tolerance is how smooth the strands aim to be, and max_points limits them all together.
+pub fn Band.weave(
+  curve: Curve,
+  frame: Frame,
+  copies: Int,
+  tolerance: F64,
+  max_points: Int = Int.max_value(),
+) -> Band fails Problem {
+  claim if succeeds { result.strands.size == copies }
+  claim if succeeds {
+    every strand in result.strands { plane.is_closed(strand) }
+  }
+
+  claim if succeeds { result.strands.sum(strand => strand.size) <= max_points }
+
+  if copies < 1 { fail :too_few_copies(copies) }
+  if not (tolerance >= frame.resolution) { fail :tolerance_too_fine(frame.resolution) }
+
+  // Half of the tolerance is for unrolling the curve, and half for bending it round the frame.
+  wave = Wave(curve, Point { x: frame.length, y: frame.width }, tolerance / 2, max_points)
+  var strands = List<List<Point>>(), room = max_points
+  for i in 0..copies {
+    shift = F64(i) / F64(copies) / F64(wave.petals)
+    strand =
+      frame.fit(wave.spots(shift), tolerance / 2, room) else fail :too_many_points(max_points)
+    room -= strand.size
+    strands.push(strand)
+  }
+
+  Band { strands }
+}
