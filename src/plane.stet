@@ -8,7 +8,10 @@ pub type Point = Vec2<F64>
 pub const origin = Point { x: 0.0, y: 0.0 }
 
 // The unit vector at an angle that's given in whole turns.
-pub fn direction(turns: F64) -> Point { vec2((tau * turns).cos(), (tau * turns).sin()) }
+pub fn direction(turns: F64) -> Point {
+  radians = tau * (turns - turns.round())  // The sine of a huge angle would be NaN.
+  vec2(radians.cos(), radians.sin())
+}
 
 pub spec fn is_closed(polyline: [Point]) -> Bool {
   polyline.size >= 2 and identical(polyline[0], polyline[polyline.size - 1])

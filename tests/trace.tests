@@ -1,6 +1,6 @@
 import math { tau }
 
-import guilloche { Arm, Curve }
+import guilloche { Arm, Curve, Ratio }
 import ./model {
   SmallArm, arm, arms_of, as_float, distance, filled_in, pair, pen_at, point, segment_lengths,
   stay_near, turned,
@@ -82,4 +82,14 @@ test "max_points is exact, and refuses a huge curve at once" {
 
   huge = pair(:inside(1_000_000_000_039), 7, 5.0).curve()
   expect huge.trace(1.0, max_points: 1000) fails :too_many_points(1000)
+}
+
+test "max_points also stops an arm that's absurdly fast" {
+  curve = Curve([
+    Arm { length: 2.794382493541414, speed: Ratio(4000, 13), start_degrees: 882.0031798941798 },
+    arm(1.0, 2, 9.212821287312522),
+    Arm { length: 1e-9, speed: Ratio(-7751775909957888, 3), start_degrees: 0.12500000000005 },
+  ])
+
+  expect curve.trace(0.12500000000005, max_points: 2000) fails :too_many_points(2000)
 }
