@@ -4,6 +4,7 @@
 
 import ./outline { Outline }
 import ./plane { Point, origin }
+import ./polygon
 import ./problem { Problem }
 import ./star { Star, same_bearing }
 
@@ -52,6 +53,8 @@ pub fn Frame.around(inner: Outline, outer: Outline, center: Point = origin) -> F
 pub fn Frame.point_to_point(inner: Outline, outer: Outline) -> Frame fails Problem {
   (inside, outside) = (inner.forward(), outer.forward())
   if inside.size != outside.size { fail :point_counts_differ(inside.size, outside.size) }
+  crossing = polygon.self_crossing(inside) else polygon.self_crossing(outside)
+  if crossing is some(corner) { fail :crosses_itself_near(corner) }
 
   resolution = plane.resolution(outside)
   rungs = List.filled_by(inside.size, i => Rung { inner: inside[i], outer: outside[i] })

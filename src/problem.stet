@@ -17,6 +17,7 @@ pub type Problem =
   | folds_near(Point)
   | curve_is_a_circle
   | too_few_copies(Int)
+  | crosses_itself_near(Point)
 
 pub Problem is Shown {
   fn text(self) -> Text {
@@ -39,6 +40,7 @@ pub Problem is Shown {
       :folds_near(p) => "the frame folds over or is inside out near ({p.x}, {p.y})"
       :curve_is_a_circle => "a circle has no rise and fall to stretch across a band"
       :too_few_copies(copies) => "a band can't have {copies} copies"
+      :crosses_itself_near(p) => "an outline crosses or touches itself near ({p.x}, {p.y})"
     }
   }
 }

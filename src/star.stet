@@ -2,6 +2,7 @@
 
 import ./outline { Outline }
 import ./plane { Point, bearing, direction, resolution }
+import ./polygon
 import ./problem { Problem }
 
 // Bearings this close, in turns, are taken to differ only by rounding.
@@ -18,8 +19,7 @@ pub fn Star.new(outline: Outline, center: Point) -> Star fails Problem {
   points = outline.forward()
   near = resolution(points)
   var corners = List<Corner>()
-  for i, point in points {
-    if (points[(i + 1) % points.size] - point).length() <= near { continue }
+  for point in polygon.corners(points) {
     if (point - center).length() <= near { fail :not_around_center }
     turns = bearing(point - center)
     corners.push(Corner {

@@ -1,4 +1,4 @@
-import guilloche { Frame, Outline }
+import guilloche { Frame, Outline, Point }
 import ./model { closed, distance, horseshoe, point, polygon, stay_near, turned }
 
 test "a frame between circles is in polar coordinates, wherever its center is" {
@@ -58,4 +58,17 @@ test "outlines that are swapped, cross or touch are refused" {
   expect Frame.around(outer, outer) fails :outlines_not_nested
   expect Frame.point_to_point(outer, outer) fails :outlines_not_nested
   expect Frame.point_to_point(Outline.circle(5.0, 6), outer) fails :point_counts_differ(6, 360)
+}
+
+test "an outline that crosses itself has no inside to fit a band to" {
+  (inner, outer) = each(
+    (polygon([(3, 0), (-3, 3), (-3, -3), (3, 1)]), polygon([(3, 6), (-6, 6), (-6, -6), (3, -6)])),
+    (Outline { points: pentagram(1.0) }, Outline { points: pentagram(2.0) }),
+  )
+
+  expect Frame.point_to_point(inner, outer) fails :crosses_itself_near(_)
+}
+
+fn pentagram(radius: F64) -> List<Point> {
+  List.filled_by(5, i => turned(point(radius, 0.0), 0.4 * F64(i)))
 }

@@ -1,0 +1,43 @@
+// Checks on the corners of an outline.
+
+import ./plane { Point }
+
+// Leaves out each point that the next one repeats, counting the first as next after the last.
+pub fn corners(points: [Point]) -> List<Point> {
+  resolution = plane.resolution(points)
+  sides(points).filter(side => (side.to - side.from).length() > resolution).map(side => side.from)
+}
+
+// Returns a corner of a side that meets one other than its neighbors, if there's such a side.
+pub fn self_crossing(points: [Point]) -> Point? {
+  by_left = sides(corners(points)).sorted_by(side => side.low().x)
+  for i, side in by_left {
+    for other in by_left[i + 1..] {
+      if other.low().x > side.high().x { break }
+      are_apart = 1 < (side.number - other.number).abs() < by_left.size - 1
+      if are_apart and side.reaches(other) and other.reaches(side) { return side.from }
+    }
+  }
+
+  none
+}
+
+data Side { number: Int, from: Point, to: Point }
+
+fn sides(points: [Point]) -> List<Side> {
+  List.filled_by(points.size, i => Side {
+    number: i,
+    from: points[i],
+    to: points[(i + 1) % points.size],
+  })
+}
+
+fn Side.low(self) -> Point { @from.min(@to) }
+fn Side.high(self) -> Point { @from.max(@to) }
+
+// Whether it gets as high as the other side's lower end, and meets the line through that side.
+fn Side.reaches(self, other: Side) -> Bool {
+  heading = other.to - other.from
+  (a, b) = (heading.cross(@from - other.from), heading.cross(@to - other.from))
+  @high().y >= other.low().y and min(a, b) <= 0.0 <= max(a, b)
+}
