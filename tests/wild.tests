@@ -1,0 +1,96 @@
+// Any numbers at all are either refused or give a finite answer, and never a panic or a hang.
+
+import guilloche { Arm, Band, Curve, Frame, Gears, Outline, Point, Ratio, Stage, Track }
+import ./model { filled_in, pair, point, stay_between }
+
+fn is_drawable(polyline: [Point]) -> Bool {
+  polyline.all(p => p.is_finite()) and polyline.size > 2 and polyline.first() == polyline.last()
+}
+
+fn draws_or_refuses(curve: Curve, tolerance: F64) -> Bool {
+  frame = Frame.around(Outline.circle(1.0, 5), Outline.circle(3.0, 7))
+  traced: List<List<Point>> = ([curve.trace(tolerance, max_points: 2000)]) catch _ { [] }
+  band = Band.weave(curve, frame, 2, tolerance, max_points: 4000) catch _ { Band { strands: [] } }
+  (traced + band.strands).all(polyline => is_drawable(polyline))
+}
+
+test "any arms" (given: [(F64, Int, Int, F64)], tolerance: F64) {
+  curve = Curve(given.map(((length, top, bottom, start_degrees)) => {
+    Arm { length, speed: Ratio(top, bottom), start_degrees }
+  })) catch _ {
+    return
+  }
+
+  expect draws_or_refuses(curve, tolerance)
+}
+
+type Exponent = Int where -1074 <= it <= 1023
+type Shrink = Int where 0 <= it <= 60
+
+test "arms of very different sizes" (
+  size: Exponent,
+  given: [(Shrink, i8, u8); 3],
+  fineness: Shrink,
+) {
+  arms = given.map(((shrink, speed, degrees)) => {
+    Arm { length: 1.0.ldexp(size - shrink), speed: Ratio(speed), start_degrees: F64(degrees) }
+  })
+
+  curve = Curve(arms) catch _ { return }
+  expect draws_or_refuses(curve, 1.0.ldexp(each(size, 0) - fineness))
+}
+
+test "any gears" (given: [(Track, Int, F64)], radius_per_tooth: F64, tolerance: F64) {
+  stages = given.map(((track, wheel, pen_offset)) => Stage { track, wheel, pen_offset })
+  curve = Gears { stages, radius_per_tooth }.curve() catch _ { return }
+  expect draws_or_refuses(curve, tolerance)
+}
+
+test "outlines of any size, anywhere" (
+  size: Exponent,
+  hole: Shrink,
+  offset: Shrink,
+  by_rays: Bool,
+) {
+  center = point(1.0.ldexp(size + offset - 10), 0.0)
+  shape = Outline.scalloped(1.0, 0.2, 3, 4).points
+  inner = Outline { points: shape.map(p => center + p * 0.9.ldexp(size - hole)) }
+  outer = Outline { points: shape.map(p => center + p * 1.0.ldexp(size)) }
+  frame = {
+    if by_rays { Frame.around(inner, outer, center) } else { Frame.point_to_point(inner, outer) }
+  } catch _ {
+    return
+  }
+
+  band = Band.weave(pair(:inside(5), 2, 1.0).curve(), frame, 1, frame.width)
+  expect is_drawable(band.strands[0])
+}
+
+type Nudge = Int where -4 <= it <= 4
+
+fn bent_square(half: Int, nudges: [(Nudge, Nudge); 4]) -> Outline {
+  corners = [(half, half), (-half, half), (-half, -half), (half, -half)]
+  Outline {
+    points: List.filled_by(
+      4,
+      i => point(F64(corners[i].0 + nudges[i].0), F64(corners[i].1 + nudges[i].1)),
+    ),
+  }
+}
+
+// On a small grid, corners often lie on edges and edges on rays.
+test "outlines that are accepted hold their band" (
+  inside: [(Nudge, Nudge); 4],
+  outside: [(Nudge, Nudge); 4],
+  by_rays: Bool,
+) {
+  (inner, outer) = (bent_square(3, inside), bent_square(6, outside))
+  frame = {
+    if by_rays { Frame.around(inner, outer) } else { Frame.point_to_point(inner, outer) }
+  } catch _ {
+    return
+  }
+
+  band = Band.weave(pair(:inside(11), 3, 4.0).curve(), frame, 2, 0.1)
+  expect band.strands.all(strand => stay_between(filled_in(strand), inner, outer))
+}
