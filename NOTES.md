@@ -13,3 +13,18 @@
 5. Suggested gears are ones that I own, and they draw the petals that I asked for. No pair that would is left out.
 6. A band stays between its outlines.
 7. A band has as many copies as I asked for, each closed, and evenly shifted.
+
+## Other rules
+- Arms of one speed count as one arm. If they cancel to within rounding, or have no length, they don't affect the period or the symmetry.
+- A pen that never moves is refused.
+- A pen that swings along one line, as on the rim of a wheel half its ring's size, is traced there and back, since that's one period.
+- A petal is one repeat of the symmetry, whether it looks like a loop, a point or a bump.
+- A wheel inside a ring needs fewer teeth than the ring. Nothing else is checked for collisions, and a pen may be beyond its wheel's rim.
+- A negative length or pen offset points the opposite way.
+- Speeds and periods whose exact arithmetic doesn't fit in 64 bits are refused, and never rounded.
+- A tolerance finer than rounding allows is refused, with the finest that would do.
+- If no pair of gears draws the petals, the list of suggestions is empty.
+- Outlines that touch or cross, each other or themselves, are refused. So are ones that would fold the band over.
+- Petals and copies are spaced evenly by distance along the outlines, and not by angle.
+- A circle can't be woven, since its radius has no range to stretch across the band.
+- Where a curve goes through its own center, its strands run half a lap along the inner outline.
