@@ -1,6 +1,5 @@
 // Chooses gears from a set, to draw a given number of petals.
 
-import ./closure
 import ./gears { Gears, Stage, Track }
 import ./problem { Problem }
 
@@ -99,18 +98,22 @@ spec fn Pairing.is_back_after(self, petals: Int) -> Bool {
   @track.teeth() > 0 and petals * @wheel % @track.teeth() == 0
 }
 
+// Euclid's algorithm lowers the petals until they divide the track, which gives a common divisor.
 proof fn no_fewer_petals(track: Int, wheel: Int, petals: Int) {
   require wheel > 0, 0 < petals < track, petals * wheel % track == 0
   claim petals >= track / track.gcd(wheel)
   decreases petals
 
   if track % petals == 0 {
-    closure.cancels(wheel, petals, track)
-    prove track % (track / petals) == 0
-    prove track.gcd(wheel) % (track / petals) == 0
-    prove track.gcd(wheel) >= track / petals
+    cancels(wheel, petals, track)
   } else {
-    closure.remainder_closes(wheel, petals, track)
     no_fewer_petals(track, wheel, track % petals)
   }
+}
+
+proof fn cancels(n: Int, top: Int, bottom: Int) {
+  require 0 < top < bottom, bottom % top == 0, n * top % bottom == 0
+  claim n % (bottom / top) == 0
+
+  prove n == (n * top / bottom) * (bottom / top)
 }

@@ -37,8 +37,6 @@ proof fn turns_as_cycles(cycles: Int, speed: Ratio, period: Ratio, time: Ratio) 
     speed.numerator * period.numerator,
     time.numerator,
   )
-  prove cycles * (time.numerator * period.denominator)
-    == turns * (period.numerator * time.denominator)
 }
 
 // Euclid's algorithm shortens top/bottom of a period until it's 1/d of one, for some whole d.
@@ -48,31 +46,14 @@ proof fn shorter_period_gives_factor(cycles: [Whole], top: Int, bottom: Int) {
   decreases top
 
   if bottom % top == 0 {
-    prove bottom / top > 1
-    prove every n in cycles { n % (bottom / top) == 0 } by { cancels(n, top, bottom) }
+    prove every n in cycles { n % (bottom / top) == 0 }
     prove divides_all(bottom / top, cycles)
+
+    // Only 0 has a divisor that's too large for an Int.
     prove if bottom / top > Int.max_value() { divides_all(2, cycles) }
   } else {
-    prove every n in cycles { n * (bottom % top) % bottom == 0 } by {
-      remainder_closes(n, top, bottom)
-    }
-
     shorter_period_gives_factor(cycles, bottom % top, bottom)
   }
-}
-
-internal proof fn cancels(n: Int, top: Int, bottom: Int) {
-  require 0 < top < bottom, bottom % top == 0, n * top % bottom == 0
-  claim n % (bottom / top) == 0
-
-  prove n == (n * top / bottom) * (bottom / top)
-}
-
-internal proof fn remainder_closes(n: Int, top: Int, bottom: Int) {
-  require 0 < top < bottom, n * top % bottom == 0
-  claim n * (bottom % top) % bottom == 0
-
-  prove n * (bottom % top) == (n - (bottom / top) * (n * top / bottom)) * bottom
 }
 
 proof fn factor_scales_up(numbers: [Whole], quotients: [Whole], common: Int, factor: Int) {
