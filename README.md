@@ -58,7 +58,7 @@ A few nested gears can take billions of turns to close, and nothing limits the p
 ## What's proved
 
 These hold whenever the call gives an answer. That good input gets one is only tested, except for suggestions.
-- Given the arms' speeds, each arm makes whole turns in the period, and there's no earlier time when they all have. The symmetry's order is the largest number of steps that the arms keep in step over. Getting those speeds from tooth counts, and leaving out arms that cancel, are only tested.
+- Given the arms' speeds, each arm makes whole turns in the period, and there's no earlier time when they all have. The symmetry's order is the largest n for which 1/n of the period turns every arm by the same angle. Getting those speeds from tooth counts, and leaving out arms that cancel, are only tested.
 - The suggestions are exactly the pairs that the kit can build whose teeth first line up again after the petals asked for. A kit is refused only if a gear has fewer than one tooth.
 - A traced polyline, and each strand of a band, ends on its first point. Neither a polyline nor a band exceeds `max_points`, and a band has as many strands as were asked for.
 

@@ -58,6 +58,19 @@ fn Kit.can_build(self, pairing: Pairing) -> Bool {
     @wheels.count(teeth => teeth == gear) >= if gear == pairing.wheel { 2 } else { 1 }
   }
 
+  // Gears that are at hand, and fit, are never turned down.
+  claim every ring in @rings {
+    if pairing.track == :inside(ring) and @wheels.has(pairing.wheel) {
+      result == (pairing.wheel < ring)
+    }
+  }
+
+  claim every i, gear in @wheels {
+    every j, wheel in @wheels {
+      if i != j and pairing.track == :outside(gear) and pairing.wheel == wheel { result }
+    }
+  }
+
   @wheels.has(pairing.wheel) and match pairing.track {
     :inside(ring) => @rings.has(ring) and pairing.wheel < ring
     :outside(gear) if gear == pairing.wheel => @wheels.count(teeth => teeth == gear) >= 2
