@@ -1,7 +1,8 @@
-import guilloche { Band, Curve, Frame, Outline }
+import guilloche { Arm, Band, Curve, Frame, Outline }
+import ./ladder { Ladder }
 import ./model {
-  SmallArm, arm, arms_of, closed, filled_in, horseshoe, pair, pen_at, point, segment_lengths,
-  stay_between, stay_near, turned,
+  Radius, SmallArm, arm, arms_of, as_float, closed, filled_in, horseshoe, jagged, pair, pen_at,
+  segment_lengths, stay_between, stay_near, turned,
 }
 
 fn ring(inner: F64, outer: F64) -> Frame {
@@ -30,14 +31,61 @@ test "between the curve's own circles, the strands are evenly turned copies, eac
   }
 }
 
-type Radius = Int where 1 <= it <= 30
+// Whether each strand and the model's copy of that number are within twice the tolerance of each
+// other. The model leaves out the runs along the inner outline.
+fn matches_model(arms: [Arm], frame: Frame, model: Ladder, copies: Int, tolerance: F64) -> Bool {
+  curve = Curve(arms)
+  :order(petals) = curve.symmetry else panic("a circle can't be woven")
+  path = model.unroll(arms, as_float(curve.period), tolerance)
+  for i, strand in Band.weave(curve, frame, copies, tolerance).strands {
+    expected = model.strand(path, F64(i) / F64(copies * petals))
+    off_the_edge = filled_in(strand).filter(p => not stay_near([p], model.inner, 1e-9))
+    if not stay_near(expected, strand, 2 * tolerance) { return false }
+    if not stay_near(off_the_edge, expected, 2 * tolerance) { return false }
+  }
 
-fn jagged(radii: [Radius], more: F64, turns: F64) -> Outline {
-  points = List.filled_by(
-    radii.size,
-    i => turned(point(more + F64(radii[i]), 0.0), turns + F64(i) / F64(radii.size)),
+  true
+}
+
+test "the copies share out the gap between petals, however many there are of either" {
+  (inner, outer) = each(
+    horseshoe(),
+    (Outline.rectangle(50.0, 20.0, 0.0, 2), Outline.rectangle(60.0, 30.0, 5.0, 2)),
   )
-  Outline { points }
+  (frame, model) = (Frame.point_to_point(inner, outer), ladder.point_to_point(inner, outer))
+
+  // These have 1, 2, 3, 7 and 24 petals.
+  (gears, copies) = each(
+    (pair(:outside(5), 5, 3.0), 4),
+    (pair(:inside(6), 3, 1.0), 7),
+    (pair(:outside(3), 2, 4.0), 3),
+    (pair(:inside(7), 3, 6.0), 2),
+    (pair(:inside(24), 1, 2.0), 5),
+  )
+
+  expect matches_model(gears.arms(), frame, model, copies, 0.05)
+}
+
+type Copies = Int where 1 <= it <= 3
+
+test "a band is its curve, evenly shifted, to within twice the tolerance" (
+  others: [SmallArm; 3],
+  inside: [Radius; 3],
+  outside: [Radius; 5],
+  degrees: u8,
+  copies: Copies,
+) {
+  set_time_limit(120s)
+  arms = arms_of(others)
+  (inner, outer) = (jagged(inside, 0.0, 0.0), jagged(outside, 40.0, F64(degrees) / 360))
+  if Curve(arms).symmetry == :circle { return }
+  expect matches_model(arms, Frame.around(inner, outer), ladder.by_rays(inner, outer), copies, 1.0)
+}
+
+test "so it is where wide cells bend a nearly straight line" {
+  (inner, outer) = (Outline.circle(1.0, sides: each(3, 12)), Outline.circle(10.0, sides: 12))
+  arms = [arm(10.0, 1), arm(1.0, each(2, -2, 6), 40.0)]
+  expect matches_model(arms, Frame.around(inner, outer), ladder.by_rays(inner, outer), 2, 0.003)
 }
 
 test "a band reaches both outlines and stays between them" (

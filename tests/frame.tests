@@ -1,5 +1,6 @@
 import guilloche { Frame, Outline, Point }
-import ./model { closed, distance, horseshoe, point, polygon, stay_near, turned }
+import ./ladder
+import ./model { Radius, closed, distance, horseshoe, jagged, point, polygon, stay_near, turned }
 
 test "a frame between circles is in polar coordinates, wherever its center is" {
   center = point(each(0.0, 500.0), 0.0)
@@ -21,6 +22,28 @@ test "a frame's edges are its outlines" {
     closed(outline),
     1e-9,
   )
+}
+
+test "a frame is spaced by distance, and crossed in straight lines" (
+  inside: [Radius; 5],
+  outside: [Radius; 5],
+  degrees: u8,
+  by_rays: Bool,
+) {
+  turns = F64(degrees) / 360
+  inner = jagged(inside, 0.0, if by_rays { 0.1 } else { turns })
+  outer = jagged(outside, 40.0, turns)
+  (frame, model) = if by_rays {
+    (Frame.around(inner, outer), ladder.by_rays(inner, outer))
+  } else {
+    (Frame.point_to_point(inner, outer), ladder.point_to_point(inner, outer))
+  }
+
+  expect frame.length.is_near(model.length(), 1e-9) and frame.width.is_near(model.width(), 1e-9)
+  for i in -20..40 {
+    (along, across) = (F64(i) / 17, F64(i.floor_mod(7)) / 6)
+    expect distance(frame.point_at(along, across), model.point_at(along, across)) < 1e-9
+  }
 }
 
 test "a border is measured by distance from its first corner" {

@@ -86,6 +86,16 @@ pub fn polygon(corners: [(Int, Int)]) -> Outline {
   Outline { points: corners.map(((x, y)) => point(F64(x), F64(y))) }
 }
 
+pub type Radius = Int where 1 <= it <= 30
+
+pub fn jagged(radii: [Radius], more: F64, turns: F64) -> Outline {
+  points = List.filled_by(
+    radii.size,
+    i => turned(point(more + F64(radii[i]), 0.0), turns + F64(i) / F64(radii.size)),
+  )
+  Outline { points }
+}
+
 // The inner and outer outlines of a border round a U, which no center sees all of.
 pub fn horseshoe() -> (Outline, Outline) {
   (
