@@ -27,4 +27,4 @@
 - Outlines that touch or cross, each other or themselves, are refused. So are ones that would fold the band over.
 - Petals and copies are spaced evenly by distance along the outlines, and not by angle.
 - A circle can't be woven, since its radius has no range to stretch across the band.
-- Where a curve goes through its own center, its strands run half a lap along the inner outline.
+- Where a curve goes through its own center, its strands run half a lap along the inner outline. Where it only touches the center and turns back, so do they.

@@ -24,7 +24,7 @@ pub type Curve {
   // takes one unit of time.
   internal motion: Motion,
   internal petals: Int,
-  stride: Int,             // Each petal is drawn stride/petals of a turn on from the last.
+  internal stride: Int,    // Each petal is drawn stride/petals of a turn on from the last.
   internal rounding: F64,  // A bound on the rounding error in a traced point.
 } where 0 <= stride < petals
 

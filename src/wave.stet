@@ -24,19 +24,24 @@ pub fn Wave.new(curve: Curve, size: Point, tolerance: F64, max_points: Int) -> W
   stretch = Stretch { per_lap: size.x, per_radius: size.y / (high - low), tolerance, noise }
   samples =
     stretch.refine(curve, rough, max_points / curve.petals) else fail :too_many_points(max_points)
-  Wave.of_samples(samples, curve.petals)
+  Wave.of_samples(samples, curve, noise)
 }
 
-fn Wave.of_samples(samples: [Polar], petals: Int) -> Wave {
+// A sample that's within `noise` of the center has no bearing of its own, so it takes a neighbor's.
+fn Wave.of_samples(samples: [Polar], curve: Curve, noise: F64) -> Wave {
   kept = samples[..samples.size - 1]  // The last sample is the next petal's first.
   (low, high) = radius_range(kept)
-  var petal = List<Spot>(), along = samples[0].bearing
-  for i, sample in kept {
+  first = samples.first_where(sample => sample.radius > noise) else panic("the radius has a range")
+  var petal = List<Spot>(), along = first.bearing
+  for sample in kept {
+    if sample.radius > noise { along += shorter_way(sample.bearing - along) }
     petal.push(Spot { along, across: (sample.radius - low) / (high - low) })
-    along += sample.sweep_to(samples[i + 1])
   }
 
-  Wave { petal, petals, advance: ((along - samples[0].bearing) * F64(petals)).round() }
+  // The curve knows exactly where the next petal goes. The samples only count the whole laps, since
+  // near the center their bearings are rough.
+  laps = (along - first.bearing - F64(curve.stride) / F64(curve.petals)).round()
+  Wave { petal, petals: curve.petals, advance: F64(curve.stride) + laps * F64(curve.petals) }
 }
 
 // The whole curve, moved along by `shift` laps. The last spot is whole laps on from the first.
@@ -54,11 +59,9 @@ fn Polar.of(curve: Curve, time: F64) -> Polar {
   Polar { time, bearing: bearing(point), radius: point.length() }
 }
 
-// The shorter way round, in turns.
-fn Polar.sweep_to(self, other: Polar) -> F64 {
-  sweep = other.bearing - @bearing
-  sweep - sweep.round()
-}
+fn Polar.sweep_to(self, other: Polar) -> F64 { shorter_way(other.bearing - @bearing) }
+
+fn shorter_way(turns: F64) -> F64 { turns - turns.round() }
 
 fn radius_range(samples: [Polar]) -> (F64, F64) {
   var low = F64.infinity(), high = 0.0
@@ -90,9 +93,11 @@ fn Stretch.refine(self, curve: Curve, rough: [Polar], max_steps: Int) -> List<Po
 }
 
 fn Stretch.is_straight(self, curve: Curve, from: Polar, to: Polar) -> Bool {
-  // Where the pen goes through the center, its bearing jumps however short the step is.
+  // Where the pen goes through the center, its bearing jumps however short the step is. The jump
+  // has to lie between samples that are both as good as there.
   radius = max(from.radius, to.radius)
   if radius <= 4 * @noise { return true }
+  if min(from.radius, to.radius) <= @noise { return false }
 
   // A wide sweep might have gone the other way round.
   if from.sweep_to(to).abs() > 0.125 { return false }

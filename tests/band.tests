@@ -88,6 +88,37 @@ test "so it is where wide cells bend a nearly straight line" {
   expect matches_model(arms, Frame.around(inner, outer), ladder.by_rays(inner, outer), 2, 0.003)
 }
 
+// The length of the strand that lies along the inner outline, in laps.
+fn laps_along_the_inside(arms: [Arm]) -> F64 {
+  frame = Frame.point_to_point(Outline.rectangle(2.0, 2.0), Outline.rectangle(8.0, 8.0))
+  strand = Band.weave(Curve(arms), frame, 1, 0.01).strands[0]
+  var length = 0.0
+  for i, segment in segment_lengths(strand) {
+    if strand[i..i + 2].all(p => p.max_abs_component() < 1.0 + 1e-9) { length += segment }
+  }
+
+  length / 8
+}
+
+test "a curve that starts at its own center still has each petal in its place" {
+  (teeth, wheel) = each((5, 2), (7, 3), (2, 1), (3, 1), (96, 36), (12, 5))
+  arms = pair(:inside(teeth), wheel, F64(wheel - teeth) * each(1.0, 1.0 + 1e-13)).arms()
+  (inner, outer) = (Outline.circle(1.0, 5), Outline.circle(10.0, 7))
+  expect matches_model(arms, Frame.around(inner, outer), ladder.by_rays(inner, outer), 2, 0.05)
+}
+
+test "a strand runs half a lap for each pass through the center, wherever the pen starts" {
+  (petals, degrees) = (each(2, 3, 5, 8), each(0.0, 180.0, 90.0, 37.0))
+  laps = laps_along_the_inside([arm(1.0, 1, 20.0), arm(1.0, 1 - petals, 20.0 + degrees)])
+  expect laps.is_near(F64(petals) / 2, 0.01 * F64(petals))
+}
+
+test "a pen that only touches its center, at a cusp, makes no such run" {
+  (turn, phase) = (each(0.0, 50.0, 140.0, 250.0), each(0.0, 180.0, 37.0))
+  arms = [arm(1.0, 1, turn + phase), arm(-2.0, 2, turn + 2 * phase), arm(1.0, 3, turn + 3 * phase)]
+  expect laps_along_the_inside(arms) < 0.01
+}
+
 test "a band reaches both outlines and stays between them" (
   others: [SmallArm; 3],
   inside: [Radius; 5],
