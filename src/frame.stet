@@ -62,6 +62,8 @@ pub fn Frame.point_to_point(inner: Outline, outer: Outline) -> Frame fails Probl
     if not rung.leads_to(rungs[(i + 1) % rungs.size], resolution) { fail :folds_near(rung.inner) }
   }
 
+  // A cell may be flat, as at a step in both outlines, and then its two sides can overlap.
+  if polygon.touch(inside, outside) { fail :outlines_not_nested }
   Frame.of_rungs(rungs, resolution)
 }
 

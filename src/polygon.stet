@@ -10,12 +10,29 @@ pub fn corners(points: [Point]) -> List<Point> {
 
 // Returns a corner of a side that meets one other than its neighbors, if there's such a side.
 pub fn self_crossing(points: [Point]) -> Point? {
-  by_left = sides(corners(points)).sorted_by(side => side.low().x)
+  edge = sides(corners(points))
+  count = edge.size
+  meeting(edge, (a, b) => 1 < (a - b).abs() < count - 1)
+}
+
+// Whether a side of one outline meets a side of the other.
+pub fn touch(first: [Point], second: [Point]) -> Bool {
+  both = sides(corners(first)).map(side => Side { ..side, number: 0 })
+    + sides(corners(second)).map(side => Side { ..side, number: 1 })
+  meeting(both, (a, b) => a != b) is not none
+}
+
+// Returns a corner of a side that meets another, among the pairs whose numbers should be apart.
+fn meeting(take all: List<Side>, should_be_apart: fn(Int, Int) -> Bool) -> Point? {
+  by_left = all.sorted_by(side => side.low().x)
   for i, side in by_left {
     for other in by_left[i + 1..] {
       if other.low().x > side.high().x { break }
-      are_apart = 1 < (side.number - other.number).abs() < by_left.size - 1
-      if are_apart and side.reaches(other) and other.reaches(side) { return side.from }
+      if should_be_apart(side.number, other.number)
+          and side.reaches(other)
+          and other.reaches(side) {
+        return side.from
+      }
     }
   }
 

@@ -83,6 +83,26 @@ test "outlines that are swapped, cross or touch are refused" {
   expect Frame.point_to_point(Outline.circle(5.0, 6), outer) fails :point_counts_differ(6, 360)
 }
 
+// A square with a step in its right side, which runs along the x axis.
+fn stepped(half: Int, from: Int, to: Int) -> Outline {
+  polygon([(from, -half), (from, 0), (to, 0), (to, half), (-half, half), (-half, -half)])
+}
+
+test "steps that are in line are refused if they touch, and only then" {
+  from = each(2, 4, 5)
+  var inner = stepped(3, 0, 4), outer = stepped(9, from, 8)
+  for _ in 0..4 {
+    if from <= 4 {
+      expect Frame.point_to_point(inner, outer) fails :outlines_not_nested
+    } else {
+      expect Frame.point_to_point(inner, outer) succeeds
+    }
+
+    inner = Outline { points: inner.points.map(p => p.perpendicular()) }
+    outer = Outline { points: outer.points.map(p => p.perpendicular()) }
+  }
+}
+
 test "an outline that crosses itself has no inside to fit a band to" {
   (inner, outer) = each(
     (polygon([(3, 0), (-3, 3), (-3, -3), (3, 1)]), polygon([(3, 6), (-6, 6), (-6, -6), (3, -6)])),
