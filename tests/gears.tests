@@ -67,9 +67,7 @@ data SmallStage {
   degrees: (i16, i16),
 }
 
-test "nested wheels roll without slipping, and are back after the period" (
-  nested: [SmallStage; 2],
-) {
+fn train(nested: [SmallStage; 2]) -> Gears {
   stages = [Stage { track: :inside(30), wheel: 18, pen_offset: 2.3 }] + nested.map(small => {
     Stage {
       track: if small.is_inside { :inside(small.wheel + small.more) } else { :outside(small.more) },
@@ -81,11 +79,42 @@ test "nested wheels roll without slipping, and are back after the period" (
     }
   })
 
-  gears = Gears { stages, radius_per_tooth: 0.5 }
+  Gears { stages, radius_per_tooth: 0.5 }
+}
+
+test "nested wheels roll without slipping, and are back after the period" (
+  nested: [SmallStage; 2],
+) {
+  gears = train(nested)
   curve = gears.curve()
   for i in 0..=17 {
     fraction = F64(i) / 17
     expect distance(curve.point_at(fraction), rolled(gears, fraction * as_float(curve.period)))
       < 1e-6
   }
+}
+
+fn repeats_after(gears: Gears, wait: F64) -> Bool {
+  [0.1234, 0.4711, 0.8093].all(time => {
+    distance(rolled(gears, time), rolled(gears, time + wait)) < 1e-6
+  })
+}
+
+// Any shorter period would go into this one a whole number of times.
+test "nested wheels don't repeat themselves sooner" (nested: [SmallStage; 2]) {
+  gears = train(nested)
+  period = as_float(gears.curve().period)
+  expect repeats_after(gears, period)
+  for parts in 2..200 { expect not repeats_after(gears, period / F64(parts)) }
+}
+
+test "a nested wheel lengthens the period only if its own spin shows" {
+  // The arms' speeds are 1, -5/3, -2/3 and -31/15.
+  (pen_offset, period) = each((2.0, 15), (0.0, 3))
+  stages: List<Stage> = [
+    Stage { track: :inside(96), wheel: 36, pen_offset: 20.0 },
+    Stage { track: :inside(28), wheel: 20, pen_offset },
+  ]
+
+  expect Gears { stages }.curve().period == Ratio(period)
 }
