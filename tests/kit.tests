@@ -1,5 +1,5 @@
 import guilloche { Kit, Pairing, Track }
-import ./model { as_float, pair }
+import ./model { as_float, distance, pair, point }
 
 test "five petals can be drawn in a ring, or round another wheel" {
   kit = Kit { rings: [96, 105], wheels: [63, 42, 30, 24] }
@@ -21,6 +21,15 @@ test "a wheel only rolls round its twin if the kit has both" {
 
 test "a kit with an impossible gear is refused" {
   expect Kit { rings: [96], wheels: [24, 0] }.suggest(4) fails :too_few_teeth(0)
+}
+
+test "a pairing is set up at the scale that's asked for, and its pen offset isn't scaled" {
+  (track, teeth_to_wheel) = each((Track.inside(105), 63.0), (Track.outside(30), 72.0))
+  (pairing, scale, offset) = (Pairing { track, wheel: 42 }, each(0.25, 3.0), each(7.0, -2.0))
+  curve = pairing.gears(offset, scale).curve()
+  expect distance(curve.point_at(0.0), point(teeth_to_wheel * scale + offset, 0.0)) < 1e-12
+  expect curve.symmetry == :order(5)
+  expect pairing.gears(offset) == pair(track, 42, offset)
 }
 
 type Teeth = Int where 1 <= it <= 24
