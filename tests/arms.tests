@@ -28,11 +28,30 @@ test "a tiny arm still counts" {
   expect Curve([arm(1e-30, 1), arm(5.0, 6)]).period == Ratio(1)
 }
 
+test "arms that nearly cancel still count" {
+  expect Curve([arm(2.0, 1), arm(-2.0 + 1e-12, 1), arm(5.0, 6)]).period == Ratio(1)
+}
+
+test "the reach is the sum of the arms, whichever way they point" {
+  curve = Curve([arm(9.0, 0), arm(3.0, 1, 45.0), arm(-2.0, 4, 10.0)])
+  expect curve.reach.is_near(5.0, 1e-12)
+}
+
+test "a point that's many periods on is as exact as in the first" {
+  curve = Curve([arm(3.0, 1), arm(1.0, -6)])
+  expect curve.point_at(each(1e15, -1e15) + 0.125) == curve.point_at(0.125)
+}
+
 test "arms that draw nothing, or aren't finite, are refused" {
   expect Curve([]) fails :pen_never_moves
   expect Curve([arm(3.0, 0), arm(0.0, 1)]) fails :pen_never_moves
   expect Curve([arm(each(F64.nan(), F64.infinity(), F64.max_value()), 1)]) fails :not_finite
   expect Curve([arm(1.0, 1, each(F64.nan(), F64.infinity()))]) fails :not_finite
+}
+
+test "a symmetry that's too high for 64 bits is refused" {
+  expect Curve([arm(1.0, Int.max_value() - 1), arm(1.0, -1)]).symmetry == :order(Int.max_value())
+  expect Curve([arm(1.0, Int.max_value()), arm(1.0, each(-1, -2))]) fails :ratio_too_large
 }
 
 test "the curve is where the arms put the pen, in this period and the next" (

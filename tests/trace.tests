@@ -74,6 +74,29 @@ test "a tolerance that can't be met is refused" {
   expect curve.trace(F64.infinity()).size == 5
 }
 
+fn finest_tolerance(curve: Curve) -> F64 {
+  _ = curve.trace(0.0) catch :tolerance_too_fine(finest) { return finest }
+  panic("no curve can be traced exactly")
+}
+
+test "the finest tolerance that's offered is accepted, and met" {
+  curve = Curve([arm(each(1e6, 1e9, 1e12), 0), arm(1.0, 1, 17.0)])
+  finest = finest_tolerance(curve)
+  expect curve.trace(0.999 * finest) fails :tolerance_too_fine(_)
+  expect filled_in(curve.trace(finest)).all(p => distance(p, curve.center).is_near(1.0, finest))
+}
+
+test "the finest tolerance allows for the rounding in a fast arm's angle" {
+  speed = each(2, 1_000_003, 1_000_000_000_039)
+  curve = Curve([arm(1.0, 0), arm(1.0, 1), arm(1.0, 3), arm(1.0, speed)])
+  for i in 0..101 {
+    // Whole turns are taken off in integers, where nothing is lost.
+    exact = pen_at([arm(1.0, 0), arm(1.0, 1), arm(1.0, 3), arm(1.0, speed % 101)], F64(i) / 101)
+    fraction = F64(i) / 101 / as_float(curve.period)
+    expect distance(curve.point_at(fraction), exact) <= finest_tolerance(curve) / 2 + 1e-14
+  }
+}
+
 test "max_points is exact, and refuses a huge curve at once" {
   curve = pair(:inside(96), 36, 20.0).curve()
   size = curve.trace(0.01).size
