@@ -5,9 +5,24 @@ test "an ellipse has the width and height that it was given" {
   expect points.size == 4 and is_at(points[0], 5.0, 0.0) and is_at(points[1], 0.0, 2.0)
 }
 
+test "a circle has the radius and the sides that it was given" {
+  sides = each(3, 1000)
+  points = Outline.circle(7.0, sides).points
+  expect points.size == sides and points.all(p => p.length().is_near(7.0, 1e-12))
+}
+
 test "a scalloped outline alternates crests and troughs" {
   radii = Outline.scalloped(10.0, 2.0, 3, sides_per_lobe: 2).points.map(p => p.length().round_to(9))
   expect radii == [12.0, 8.0, 12.0, 8.0, 12.0, 8.0]
+}
+
+test "a negative swing puts a trough on the x axis" {
+  expect is_at(Outline.scalloped(10.0, -2.0, 3).points[0], 8.0, 0.0)
+}
+
+test "every point of a round corner is the corner's radius from its center" {
+  points = Outline.rectangle(20.0, 12.0, 2.5).points
+  expect points.all(p => (p.abs() - Point { x: 7.5, y: 3.5 }).length().is_near(2.5, 1e-12))
 }
 
 test "a rectangle's corners are round or sharp, with the same number of points" {
@@ -29,5 +44,7 @@ test "shapes that can't exist are refused" {
   expect Outline.circle(1.0, sides: 2) fails :impossible_shape
   expect Outline.scalloped(5.0, -5.0, 6) fails :impossible_shape
   expect Outline.scalloped(5.0, 1.0, 0) fails :impossible_shape
+  expect Outline.scalloped(5.0, 1.0, 1, sides_per_lobe: 2) fails :impossible_shape
+  expect Outline.scalloped(5.0, 1.0, Int.max_value()) fails :too_many_points(_)
   expect Outline.rectangle(10.0, 6.0, each(3.1, -1.0)) fails :impossible_shape
 }

@@ -57,7 +57,7 @@ test "the copies share out the gap between petals, however many there are of eit
   // These have 1, 2, 3, 7 and 24 petals.
   (gears, copies) = each(
     (pair(:outside(5), 5, 3.0), 4),
-    (pair(:inside(6), 3, 1.0), 7),
+    (pair(:inside(6), 3, 1.0), 19),
     (pair(:outside(3), 2, 4.0), 3),
     (pair(:inside(7), 3, 6.0), 2),
     (pair(:inside(24), 1, 2.0), 5),
@@ -159,6 +159,16 @@ test "a strand is smooth, however far the curve is stretched" (others: [SmallArm
     (coarse, fine) = (Band.weave(curve, frame, 1, 0.1), Band.weave(curve, frame, 1, 0.004))
     expect stay_near(fine.strands[0], coarse.strands[0], 0.2)
   }
+}
+
+test "the finest tolerance that a band offers is accepted" {
+  (curve, frame) = (pair(:inside(96), 36, 20.0).curve(), ring(10.0, 20.0))
+  _ = Band.weave(curve, frame, 1, 0.0) catch :tolerance_too_fine(finest) {
+    expect Band.weave(curve, frame, 1, finest, max_points: 1000) fails :too_many_points(1000)
+    return
+  }
+
+  panic("no band can be woven exactly")
 }
 
 test "a band that can't be made is refused" {

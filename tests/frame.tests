@@ -68,9 +68,30 @@ test "an outline has to go round the center once" {
     polygon([(1, 1), (3, 1), (1, 3)]),
     polygon([(-1, 0), (1, 0), (0, 3)]),
     polygon([(0, 0), (-1, 3), (-1, -3)]),
+    stepped(3, 1, 4),
   )
 
   expect Frame.around(inner, Outline.circle(9.0)) fails :not_around_center
+}
+
+test "a center has to be finite" {
+  center = point(each(F64.nan(), F64.infinity()), 0.0)
+  expect Frame.around(Outline.circle(1.0), Outline.circle(2.0), center) fails :not_finite
+}
+
+test "outlines that differ only by rounding are taken to touch" {
+  expect Frame.around(Outline.circle(1.0), Outline.circle(1.0 + 1e-14)) fails :outlines_not_nested
+}
+
+test "a frame is refused if either outline doubles back, however slightly" {
+  back = each(1.0, 1e-6)
+  straight = [point(1.0, 1.0), point(0.5, 1.0), point(0.0, 1.0), point(-1.0, 1.0)]
+  hooked = [point(1.0, 1.0), point(0.0, 1.0), point(back / 4, 1.0 + back / 8), point(-1.0, 1.2)]
+  bottom = [point(-1.0, -1.0), point(1.0, -1.0)]
+  (inside, outside) = each((straight, hooked), (hooked, straight))
+  inner = Outline { points: inside[..] + bottom }
+  outer = Outline { points: (outside[..] + bottom).map(p => p * 5.0) }
+  expect Frame.point_to_point(inner, outer) fails :folds_near(_)
 }
 
 test "outlines that are swapped, cross or touch are refused" {
@@ -109,6 +130,12 @@ test "an outline that crosses itself has no inside to fit a band to" {
     (Outline { points: pentagram(1.0) }, Outline { points: pentagram(2.0) }),
   )
 
+  expect Frame.point_to_point(inner, outer) fails :crosses_itself_near(_)
+}
+
+test "nor has an outer outline whose arms overlap, though each of its cells is convex" {
+  inner = horseshoe().0
+  outer = polygon([(0, 0), (30, 0), (30, 30), (14, 30), (20, 10), (10, 10), (16, 31), (0, 30)])
   expect Frame.point_to_point(inner, outer) fails :crosses_itself_near(_)
 }
 
