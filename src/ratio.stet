@@ -1,6 +1,7 @@
 // Exact fractions, for speeds and periods. Arithmetic that doesn't fit fails, and never rounds.
 
 import ./problem { Problem }
+import ./proofs/divisors
 
 // An Int that can be negated.
 pub type Whole = Int where it > Int.min_value()
@@ -8,6 +9,7 @@ pub type Whole = Int where it > Int.min_value()
 // A fraction in lowest terms.
 pub type Ratio { pub readonly numerator: Whole, pub readonly denominator: Int }
   where denominator > 0
+  claim @numerator.gcd(@denominator) == 1
 
 pub Ratio is Equal
 
@@ -27,20 +29,43 @@ pub fn Ratio.new(numerator: Int, denominator: Int = 1) -> Ratio fails Problem {
     result.numerator * denominator == numerator * result.denominator
   }
 
+  claim if succeeds {
+    result.numerator.abs() <= numerator.abs() and result.denominator <= denominator.abs()
+  }
+
   if denominator == 0 { fail :zero_denominator }
   common = whole(numerator).gcd(whole(denominator))
   top = numerator / common
   bottom = denominator / common
+  proof divisors.leaves_no_common_factor(numerator, denominator)
+  proof divisors.signs_are_ignored(top, bottom)
   Ratio { numerator: if bottom < 0 { -top } else { top }, denominator: bottom.abs() }
 }
 
 pub fn Ratio.plus(self, other: Ratio) -> Ratio fails Problem {
+  claim if succeeds {
+    result.numerator * @denominator * other.denominator
+      == (@numerator * other.denominator + other.numerator * @denominator) * result.denominator
+  }
+
+  // A sum is never refused if the schoolbook way of adding would fit.
+  spec cross = (@numerator * other.denominator).abs() + (other.numerator * @denominator).abs()
+  claim if max(cross, @denominator * other.denominator) <= Int.max_value() { succeeds }
+
   denominator = common_multiple(@denominator, other.denominator)
   sum = @numerator_over(denominator).checked_add(other.numerator_over(denominator))
   Ratio(sum else fail :ratio_too_large, denominator)
 }
 
 pub fn Ratio.times(self, other: Ratio) -> Ratio fails Problem {
+  claim if succeeds {
+    result.numerator * @denominator * other.denominator
+      == @numerator * other.numerator * result.denominator
+  }
+
+  spec schoolbook = max((@numerator * other.numerator).abs(), @denominator * other.denominator)
+  claim if schoolbook <= Int.max_value() { succeeds }
+
   // Canceling across first means that only an answer that's too large can overflow.
   a = Ratio(@numerator, other.denominator)
   b = Ratio(other.numerator, @denominator)
@@ -51,6 +76,7 @@ pub fn Ratio.times(self, other: Ratio) -> Ratio fails Problem {
 internal fn Ratio.numerator_over(self, denominator: Int) -> Whole fails Problem {
   require denominator % @denominator == 0
   claim if succeeds { result * @denominator == @numerator * denominator }
+  claim fails == ((@numerator * (denominator / @denominator)).abs() > Int.max_value())
 
   product(@numerator, denominator / @denominator)
 }
@@ -58,7 +84,8 @@ internal fn Ratio.numerator_over(self, denominator: Int) -> Whole fails Problem 
 // The least common multiple.
 pub fn common_multiple(a: Int, b: Int) -> Int fails Problem {
   require a > 0, b > 0
-  claim if succeeds { result > 0 }
+  claim if succeeds { result > 0 and result % a == 0 and result % b == 0 }
+  claim if a * b <= Int.max_value() { succeeds and result <= a * b }
 
   product(a / a.gcd(b), b)
 }
@@ -68,3 +95,13 @@ fn product(a: Int, b: Int) -> Whole fails Problem {
 }
 
 pub fn whole(n: Int) -> Whole fails Problem { Whole.of(n) else fail :ratio_too_large }
+
+// Equal fractions are equal records, so arms of one speed always find each other.
+pub proof fn has_one_form(a: Ratio, b: Ratio) {
+  require a.numerator * b.denominator == b.numerator * a.denominator
+  claim a == b
+
+  divisors.divides_other_factor(a.denominator, a.numerator, b.denominator)
+  divisors.divides_other_factor(b.denominator, b.numerator, a.denominator)
+  prove a.denominator == b.denominator
+}
