@@ -43,10 +43,7 @@ pub fn Ratio.new(numerator: Int, denominator: Int = 1) -> Ratio fails Problem {
 }
 
 pub fn Ratio.plus(self, other: Ratio) -> Ratio fails Problem {
-  claim if succeeds {
-    result.numerator * @denominator * other.denominator
-      == (@numerator * other.denominator + other.numerator * @denominator) * result.denominator
-  }
+  claim if succeeds { result.is_sum_of(self, other) }
 
   // A sum is never refused if the schoolbook way of adding would fit.
   spec cross = (@numerator * other.denominator).abs() + (other.numerator * @denominator).abs()
@@ -58,10 +55,7 @@ pub fn Ratio.plus(self, other: Ratio) -> Ratio fails Problem {
 }
 
 pub fn Ratio.times(self, other: Ratio) -> Ratio fails Problem {
-  claim if succeeds {
-    result.numerator * @denominator * other.denominator
-      == @numerator * other.numerator * result.denominator
-  }
+  claim if succeeds { result.is_product_of(self, other) }
 
   spec schoolbook = max((@numerator * other.numerator).abs(), @denominator * other.denominator)
   claim if schoolbook <= Int.max_value() { succeeds }
@@ -95,6 +89,15 @@ fn product(a: Int, b: Int) -> Whole fails Problem {
 }
 
 pub fn whole(n: Int) -> Whole fails Problem { Whole.of(n) else fail :ratio_too_large }
+
+pub spec fn Ratio.is_sum_of(self, a: Ratio, b: Ratio) -> Bool {
+  @numerator * a.denominator * b.denominator
+    == (a.numerator * b.denominator + b.numerator * a.denominator) * @denominator
+}
+
+pub spec fn Ratio.is_product_of(self, a: Ratio, b: Ratio) -> Bool {
+  @numerator * a.denominator * b.denominator == a.numerator * b.numerator * @denominator
+}
 
 // Equal fractions are equal records, so arms of one speed always find each other.
 pub proof fn has_one_form(a: Ratio, b: Ratio) {
