@@ -3,6 +3,7 @@
 part proofs/closure
 
 import ./problem { Problem }
+import ./proofs/divisors
 import ./ratio { Ratio, Whole }
 
 // In `period` turns of the drive, each arm makes its whole number of `cycles`.
@@ -71,7 +72,18 @@ pub spec fn Closure.is_for(self, speeds: [Ratio]) -> Bool {
     and every i, speed in speeds { is_product(@cycles[i], speed, @period) }
 }
 
-spec fn is_product(turns: Int, speed: Ratio, time: Ratio) -> Bool {
+pub spec fn makes_whole_turns(speed: Ratio, time: Ratio) -> Bool {
+  speed.numerator * time.numerator % (speed.denominator * time.denominator) == 0
+}
+
+// Whether arms of these speeds differ only by whole turns after 1/order of the period.
+pub spec fn turn_alike(a: Ratio, b: Ratio, period: Ratio, order: Int) -> Bool {
+  gap = a.numerator * b.denominator - b.numerator * a.denominator
+  order > 0
+    and gap * period.numerator % (order * (a.denominator * b.denominator * period.denominator)) == 0
+}
+
+pub spec fn is_product(turns: Int, speed: Ratio, time: Ratio) -> Bool {
   turns * speed.denominator * time.denominator == speed.numerator * time.numerator
 }
 
@@ -86,6 +98,6 @@ spec fn have_no_common_factor(numbers: [Whole]) -> Bool {
 }
 
 // Whether the arms differ only by whole turns after 1/order of the period.
-spec fn keep_in_step(cycles: [Whole], order: Int) -> Bool {
+pub spec fn keep_in_step(cycles: [Whole], order: Int) -> Bool {
   order > 0 and every n in cycles { (n - cycles[0]) % order == 0 }
 }

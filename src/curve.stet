@@ -1,7 +1,11 @@
 // The closed curve that a pen draws at the end of a chain of rotating arms.
 
+part proofs/curve
+
 import math { tau }
-import ./closure { Closure }
+import ./closure {
+  Closure, alike_in_cycles, keep_in_step, makes_whole_turns, never_closes_sooner, turn_alike,
+}
 import ./motion { Motion, Rotor }
 import ./plane { Point, direction, origin }
 import ./problem { Problem }
@@ -29,6 +33,9 @@ pub type Curve {
 } where 0 <= stride < petals
 
 pub fn Curve.new(arms: [Arm]) -> Curve fails Problem {
+  claim if succeeds { is_period_of(result.period, arms) }
+  claim if succeeds { is_symmetry_of(result.symmetry, result.period, arms) }
+
   total_length = arms.sum(arm => arm.length.abs())
   if not (2 * total_length).is_finite() { fail :not_finite }
   if not arms.all(arm => arm.start_degrees.is_finite()) { fail :not_finite }
@@ -37,8 +44,22 @@ pub fn Curve.new(arms: [Arm]) -> Curve fails Problem {
   center = tips.swap_remove(ratio.zero) else origin
   if tips.is_empty() { fail :pen_never_moves }
 
-  closure = Closure.of(tips.keys())
+  speeds = tips.keys()
+  prove every speed in speeds { tips.has(speed) }
+  prove every speed in speeds { speed != ratio.zero }
+  prove every speed in speeds { speed.numerator != 0 } by {
+    if speed.numerator == 0 { ratio.has_one_form(speed, ratio.zero) }
+  }
+
+  prove every speed in speeds {
+    any arm in arms { arm.speed == speed and arm.length != 0.0 }
+  }
+
+  prove are_speeds_of(speeds, arms)
+  closure = Closure.of(speeds)
   order = closure.symmetry_order()
+  proof period_carries_over(arms, speeds, closure)
+  proof symmetry_carries_over(arms, speeds, closure, order)
   petals = max(order, 1)
   starts = tips.values()
   reach = starts.sum(tip => tip.x.hypot(tip.y))
@@ -96,14 +117,37 @@ pub fn Curve.trace(self, tolerance: F64, max_points: Int = Int.max_value()) -> L
 // Arms of one speed act as a single arm. One that comes to nothing is left out, since its speed
 // would lengthen the period, and the pen would go over the curve again.
 fn tips_by_speed(arms: [Arm]) -> Map<Ratio, Point> {
+  claim every speed, _ in result {
+    any arm in arms { arm.speed == speed and arm.length != 0.0 }
+  }
+
+  claim every arm in arms {
+    if arm.is_alone_in(arms) { result.has(arm.speed) }
+  }
+
   var tips = Map<Ratio, Point>()
-  for speed, group in arms.group_by(arm => arm.speed) {
+  groups = arms.group_by(arm => arm.speed)
+  for speed, group in groups {
+    invariant every kept, _ in tips {
+      any arm in arms { arm.speed == kept and arm.length != 0.0 }
+    }
+
+    invariant every arm in arms {
+      if arm.is_alone_in(arms) and not _rest.has(arm.speed) { tips.has(arm.speed) }
+    }
+
     var tip = origin
     for arm in group {
       tip += direction(arm.start_degrees.floor_mod(360.0) / 360) * arm.length
     }
 
-    if tip.x.hypot(tip.y) > rounding_of_sum(group) { tips[speed] = tip }
+    // It takes two to cancel, so only then do the floats decide.
+    with_length = group.count(arm => arm.length != 0.0)
+    prove identical(group, arms.filter(arm => arm.speed == speed))
+    prove with_length == arms.count(other => other.speed == speed and other.length != 0.0)
+    if with_length == 1 or (with_length > 1 and tip.x.hypot(tip.y) > rounding_of_sum(group)) {
+      tips[speed] = tip
+    }
   }
 
   tips
@@ -112,4 +156,62 @@ fn tips_by_speed(arms: [Arm]) -> Map<Ratio, Point> {
 // A bound on the rounding error in putting these arms end to end.
 fn rounding_of_sum(arms: [Arm]) -> F64 {
   F64.epsilon() * F64(arms.size + 16) * arms.sum(arm => arm.length.abs())
+}
+
+// Each arm that surely moves the pen makes whole turns in the period, and there's no earlier time
+// when all that may move it have. Unless two arms share a speed, those are the same arms.
+pub spec fn is_period_of(period: Ratio, arms: [Arm]) -> Bool {
+  period.numerator > 0
+    and (every arm in arms {
+      if arm.surely_moves_pen(arms) { makes_whole_turns(arm.speed, period) }
+    })
+    and every time: Ratio {
+      if time.numerator > 0 and are_back_at(time, arms) { not time.is_less_than(period) }
+    }
+}
+
+// Likewise, 1/n of the period turns the first kind of arms by one angle, and n is a multiple of any
+// order that would do so for the second kind. A circle has just one speed.
+pub spec fn is_symmetry_of(symmetry: Symmetry, period: Ratio, arms: [Arm]) -> Bool {
+  match symmetry {
+    :circle => every a in arms {
+      every b in arms {
+        if a.surely_moves_pen(arms) and b.surely_moves_pen(arms) { a.speed == b.speed }
+      }
+    }
+    :order(n) => n > 0
+      and (every a in arms {
+        every b in arms {
+          if a.surely_moves_pen(arms) and b.surely_moves_pen(arms) {
+            turn_alike(a.speed, b.speed, period, n)
+          }
+        }
+      })
+      and every order: Int {
+        if order > 0 and all_turn_alike(arms, period, order) { n % order == 0 }
+      }
+  }
+}
+
+spec fn are_back_at(time: Ratio, arms: [Arm]) -> Bool {
+  every arm in arms {
+    if arm.may_move_pen() { makes_whole_turns(arm.speed, time) }
+  }
+}
+
+spec fn all_turn_alike(arms: [Arm], period: Ratio, order: Int) -> Bool {
+  every a in arms {
+    every b in arms {
+      if a.may_move_pen() and b.may_move_pen() { turn_alike(a.speed, b.speed, period, order) }
+    }
+  }
+}
+
+spec fn Arm.may_move_pen(self) -> Bool { @length != 0.0 and @speed.numerator != 0 }
+
+spec fn Arm.surely_moves_pen(self, arms: [Arm]) -> Bool { @may_move_pen() and @is_alone_in(arms) }
+
+// No other arm could cancel it.
+spec fn Arm.is_alone_in(self, arms: [Arm]) -> Bool {
+  arms.count(other => other.speed == @speed and other.length != 0.0) == 1
 }

@@ -99,6 +99,10 @@ pub spec fn Ratio.is_product_of(self, a: Ratio, b: Ratio) -> Bool {
   @numerator * a.denominator * b.denominator == a.numerator * b.numerator * @denominator
 }
 
+pub spec fn Ratio.is_less_than(self, other: Ratio) -> Bool {
+  @numerator * other.denominator < other.numerator * @denominator
+}
+
 // Equal fractions are equal records, so arms of one speed always find each other.
 pub proof fn has_one_form(a: Ratio, b: Ratio) {
   require a.numerator * b.denominator == b.numerator * a.denominator

@@ -18,10 +18,6 @@ pub proof fn never_closes_sooner(speeds: [Ratio], closure: Closure, time: Ratio)
   if top < bottom { shorter_period_gives_factor(closure.cycles, top, bottom) }
 }
 
-spec fn makes_whole_turns(speed: Ratio, time: Ratio) -> Bool {
-  speed.numerator * time.numerator % (speed.denominator * time.denominator) == 0
-}
-
 proof fn turns_as_cycles(cycles: Int, speed: Ratio, period: Ratio, time: Ratio) {
   require is_product(cycles, speed, period), makes_whole_turns(speed, time), period.numerator > 0
   claim cycles * (time.numerator * period.denominator) % (period.numerator * time.denominator) == 0
@@ -60,4 +56,25 @@ proof fn factor_scales_up(numbers: [Whole], quotients: [Whole], common: Int, fac
   require common > 0, numbers.size == quotients.size
   require every i, n in numbers { n == quotients[i] * common }
   claim if divides_all(factor, quotients) { divides_all(factor * common, numbers) }
+}
+
+// Arms differ by whole turns after 1/order of the period just when order divides their cycles' gap.
+pub proof fn alike_in_cycles(a: Ratio, b: Ratio, period: Ratio, in_a: Int, in_b: Int, order: Int) {
+  require order > 0, is_product(in_a, a, period), is_product(in_b, b, period)
+  claim turn_alike(a, b, period, order) == ((in_a - in_b) % order == 0)
+
+  under = a.denominator * b.denominator * period.denominator
+  gap = (a.numerator * b.denominator - b.numerator * a.denominator) * period.numerator
+  multiply_both_sides(
+    in_a * a.denominator * period.denominator,
+    a.numerator * period.numerator,
+    b.denominator,
+  )
+  multiply_both_sides(
+    in_b * b.denominator * period.denominator,
+    b.numerator * period.numerator,
+    a.denominator,
+  )
+  prove gap == (in_a - in_b) * under
+  divisors.scaling_keeps_divisors(in_a - in_b, order, under)
 }

@@ -31,6 +31,11 @@ pub proof fn signs_are_ignored(a: Int, b: Int) {
   }
 }
 
+pub proof fn scaling_keeps_divisors(n: Int, divisor: Int, factor: Int) {
+  require divisor > 0, factor > 0
+  claim (n * factor % (divisor * factor) == 0) == (n % divisor == 0)
+}
+
 // Euclid's lemma: a divisor of a product that shares nothing with one factor divides the other.
 pub proof fn divides_other_factor(divisor: Int, factor: Int, other: Int) {
   require 0 < divisor <= Int.max_value(), Int.min_value() < factor <= Int.max_value()
