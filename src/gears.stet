@@ -2,7 +2,7 @@
 
 part proofs/gears
 
-import ./curve { Arm, Curve }
+import ./curve { Arm, Curve, is_period_of, is_symmetry_of }
 import ./problem { Problem }
 import ./ratio { Ratio }
 
@@ -32,7 +32,16 @@ pub data Stage {
 // times `radius_per_tooth`.
 pub data Gears { stages: List<Stage>, radius_per_tooth: F64 = 1.0 }
 
-pub fn Gears.curve(self) -> Curve fails Problem { Curve(@arms()) }
+pub fn Gears.curve(self) -> Curve fails Problem {
+  claim if succeeds {
+    @arms() returns arms
+      and @move_like(arms)
+      and is_period_of(result.period, arms)
+      and is_symmetry_of(result.symmetry, result.period, arms)
+  }
+
+  Curve(@arms())
+}
 
 // Two arms for each stage: one to the wheel's center, and one on to its pen hole.
 pub fn Gears.arms(self) -> List<Arm> fails Problem {
