@@ -199,7 +199,7 @@ spec fn are_back_at(time: Ratio, arms: [Arm]) -> Bool {
   }
 }
 
-spec fn all_turn_alike(arms: [Arm], period: Ratio, order: Int) -> Bool {
+pub spec fn all_turn_alike(arms: [Arm], period: Ratio, order: Int) -> Bool {
   every a in arms {
     every b in arms {
       if a.may_move_pen() and b.may_move_pen() { turn_alike(a.speed, b.speed, period, order) }
@@ -209,7 +209,9 @@ spec fn all_turn_alike(arms: [Arm], period: Ratio, order: Int) -> Bool {
 
 spec fn Arm.may_move_pen(self) -> Bool { @length != 0.0 and @speed.numerator != 0 }
 
-spec fn Arm.surely_moves_pen(self, arms: [Arm]) -> Bool { @may_move_pen() and @is_alone_in(arms) }
+pub spec fn Arm.surely_moves_pen(self, arms: [Arm]) -> Bool {
+  @may_move_pen() and @is_alone_in(arms)
+}
 
 // No other arm could cancel it.
 spec fn Arm.is_alone_in(self, arms: [Arm]) -> Bool {

@@ -1,7 +1,13 @@
 // Chooses gears from a set, to draw a given number of petals.
 
+part proofs/kit
+
+import ./closure { makes_whole_turns, turn_alike }
+import ./curve { Arm, Curve, is_period_of, is_symmetry_of }
 import ./gears { Gears, Stage, Track }
 import ./problem { Problem }
+import ./proofs/divisors
+import ./ratio { Ratio }
 
 // The tooth counts of the gears at hand. Rings have their teeth inside, and wheels outside. List a
 // wheel twice if there are two of it.
@@ -11,6 +17,9 @@ pub data Pairing { track: Track, wheel: Int }
 
 // Any offset but 0 draws the petals, and a larger one makes them deeper.
 pub fn Pairing.gears(self, pen_offset: F64, radius_per_tooth: F64 = 1.0) -> Gears {
+  claim identical(result.radius_per_tooth, radius_per_tooth)
+  claim result.stages.size == 1 and identical(result.stages[0].pen_offset, pen_offset)
+
   Gears { stages: [Stage { track: @track, wheel: @wheel, pen_offset }], radius_per_tooth }
 }
 
@@ -19,6 +28,10 @@ pub fn Kit.suggest(self, petals: Int) -> List<Pairing> fails Problem {
   claim fails == (@rings + @wheels).any(teeth => teeth < 1)
   claim if succeeds {
     every pairing: Pairing { result.has(pairing) == @offers(pairing, petals) }
+  }
+
+  claim if succeeds {
+    every i in 1..result.size { result[i - 1].laps() <= result[i].laps() }
   }
 
   if (@rings + @wheels).first_where(teeth => teeth < 1) is some(teeth) {
@@ -48,6 +61,40 @@ pub fn Kit.suggest(self, petals: Int) -> List<Pairing> fails Problem {
   }
 
   found.keys().sorted_by(pairing => pairing.laps())
+}
+
+// The curve of a suggestion has the petals that were asked for, and closes in the laps that the
+// suggestions are sorted by.
+pub proof fn suggestions_draw_their_petals(
+  kit: Kit,
+  petals: Int,
+  pairing: Pairing,
+  pen_offset: F64,
+  radius_per_tooth: F64,
+) {
+  require pen_offset != 0.0, radius_per_tooth != 0.0
+  claim if kit.suggest(petals) returns found
+      and found.has(pairing)
+      and pairing.gears(pen_offset, radius_per_tooth).curve() returns drawn {
+    drawn.symmetry == :order(petals)
+      and drawn.period.numerator == pairing.laps()
+      and drawn.period.denominator == 1
+  }
+
+  setup = pairing.gears(pen_offset, radius_per_tooth)
+  if kit.suggest(petals) returns found
+      and found.has(pairing)
+      and setup.curve() returns drawn
+      and setup.arms() returns arms {
+    prove pairing.wheel > 0 and pairing.track.teeth() > 0
+    prove petals == pairing.petals()
+    prove setup.stages[0].rolls(ratio.zero, arms[0].speed, arms[1].speed)
+    speeds_of_pair(setup.stages[0], arms[0].speed, arms[1].speed)
+    has_length((pairing.track.signed_teeth() + pairing.wheel).abs(), radius_per_tooth)
+    prove arms[0].length != 0.0
+    prove arms[1].length != 0.0
+    curve_of_pair(pairing, arms, drawn)
+  }
 }
 
 fn Kit.can_build(self, pairing: Pairing) -> Bool {
@@ -109,24 +156,4 @@ spec fn Pairing.draws(self, petals: Int) -> Bool {
 
 spec fn Pairing.is_back_after(self, petals: Int) -> Bool {
   @track.teeth() > 0 and petals * @wheel % @track.teeth() == 0
-}
-
-// Euclid's algorithm lowers the petals until they divide the track, which gives a common divisor.
-proof fn no_fewer_petals(track: Int, wheel: Int, petals: Int) {
-  require wheel > 0, 0 < petals < track, petals * wheel % track == 0
-  claim petals >= track / track.gcd(wheel)
-  decreases petals
-
-  if track % petals == 0 {
-    cancels(wheel, petals, track)
-  } else {
-    no_fewer_petals(track, wheel, track % petals)
-  }
-}
-
-proof fn cancels(n: Int, top: Int, bottom: Int) {
-  require 0 < top < bottom, bottom % top == 0, n * top % bottom == 0
-  claim n % (bottom / top) == 0
-
-  prove n == (n * top / bottom) * (bottom / top)
 }

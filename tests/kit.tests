@@ -32,6 +32,15 @@ test "a pairing is set up at the scale that's asked for, and its pen offset isn'
   expect pairing.gears(offset) == pair(track, 42, offset)
 }
 
+// That a suggestion's curve has the petals is proved, but not that it has a curve at all.
+test "a suggestion can be drawn, however many teeth it has and however slight the offset" {
+  petals = each(1, 2, 1_000_000_007, (1 << 61) - 1)
+  (offset, scale) = each((5e-324, 1.0), (-1e300, 5e-324), (1.0, -3.0))
+  found = Kit { rings: [2 * petals], wheels: [2, 2 * petals] }.suggest(petals)
+  expect not found.is_empty()
+  expect found.all(pairing => pairing.gears(offset, scale).curve().symmetry == :order(petals))
+}
+
 type Teeth = Int where 1 <= it <= 24
 type Petals = Int where 1 <= it <= 8
 
