@@ -32,7 +32,8 @@ test "between the curve's own circles, the strands are evenly turned copies, eac
 }
 
 // Whether each strand and the model's copy of that number are within twice the tolerance of each
-// other. The model leaves out the runs along the inner outline.
+// other, and the strand doesn't go over itself again. The model leaves out the runs along the inner
+// outline.
 fn matches_model(arms: [Arm], frame: Frame, model: Ladder, copies: Int, tolerance: F64) -> Bool {
   curve = Curve(arms)
   :order(petals) = curve.symmetry else panic("a circle can't be woven")
@@ -42,6 +43,7 @@ fn matches_model(arms: [Arm], frame: Frame, model: Ladder, copies: Int, toleranc
     off_the_edge = filled_in(strand).filter(p => not stay_near([p], model.inner, 1e-9))
     if not stay_near(expected, strand, 2 * tolerance) { return false }
     if not stay_near(off_the_edge, expected, 2 * tolerance) { return false }
+    if segment_lengths(off_the_edge).sum() > 1.25 * segment_lengths(expected).sum() { return false }
   }
 
   true

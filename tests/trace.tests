@@ -41,6 +41,13 @@ test "a curve is traced once, and ends on its first point" {
   expect polyline.first() == polyline.last()
 }
 
+test "no curve's polyline is longer than one period of its path" (others: [SmallArm; 3]) {
+  arms = arms_of(others)
+  curve = Curve(arms)
+  path = List.filled_by(20_001, i => pen_at(arms, as_float(curve.period) * F64(i) / 20_000))
+  expect segment_lengths(curve.trace(0.1)).sum() <= 1.001 * segment_lengths(path).sum()
+}
+
 test "points are closer together where the curve bends" {
   ellipse = Curve([arm(55.0, 1), arm(45.0, -1)]).trace(0.001)
   lengths = segment_lengths(ellipse)
