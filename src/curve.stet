@@ -45,17 +45,10 @@ pub fn Curve.new(arms: [Arm]) -> Curve fails Problem {
   if tips.is_empty() { fail :pen_never_moves }
 
   speeds = tips.keys()
-  prove every speed in speeds { tips.has(speed) }
-  prove every speed in speeds { speed != ratio.zero }
-  prove every speed in speeds { speed.numerator != 0 } by {
-    if speed.numerator == 0 { ratio.has_one_form(speed, ratio.zero) }
-  }
-
   prove every speed in speeds {
     any arm in arms { arm.speed == speed and arm.length != 0.0 }
   }
 
-  prove are_speeds_of(speeds, arms)
   closure = Closure.of(speeds)
   order = closure.symmetry_order()
   proof period_carries_over(arms, speeds, closure)

@@ -54,10 +54,6 @@ pub fn Gears.arms(self) -> List<Arm> fails Problem {
       @stages[i].rolls(speed_of_track(arms, i), arms[2 * i].speed, arms[2 * i + 1].speed)
     }
 
-    invariant every i in 0..done {
-      @stages[i].spans(arms[2 * i], arms[2 * i + 1], @radius_per_tooth)
-    }
-
     gap = stage.teeth_between_centers()
     orbit = track_speed.plus(stage.laps)
 

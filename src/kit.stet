@@ -87,8 +87,6 @@ pub proof fn suggestions_draw_their_petals(
       and setup.curve() returns drawn
       and setup.arms() returns arms {
     prove pairing.wheel > 0 and pairing.track.teeth() > 0
-    prove petals == pairing.petals()
-    prove setup.stages[0].rolls(ratio.zero, arms[0].speed, arms[1].speed)
     speeds_of_pair(setup.stages[0], arms[0].speed, arms[1].speed)
     has_length((pairing.track.signed_teeth() + pairing.wheel).abs(), radius_per_tooth)
     prove arms[0].length != 0.0

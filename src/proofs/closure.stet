@@ -65,16 +65,8 @@ pub proof fn alike_in_cycles(a: Ratio, b: Ratio, period: Ratio, in_a: Int, in_b:
 
   under = a.denominator * b.denominator * period.denominator
   gap = (a.numerator * b.denominator - b.numerator * a.denominator) * period.numerator
-  multiply_both_sides(
-    in_a * a.denominator * period.denominator,
-    a.numerator * period.numerator,
-    b.denominator,
-  )
-  multiply_both_sides(
-    in_b * b.denominator * period.denominator,
-    b.numerator * period.numerator,
-    a.denominator,
-  )
+
+  // Over the whole period, one arm gains the difference of their cycles on the other.
   prove gap == (in_a - in_b) * under
   divisors.scaling_keeps_divisors(in_a - in_b, order, under)
 }

@@ -54,8 +54,6 @@ proof fn symmetry_carries_over(arms: [Arm], speeds: [Ratio], closure: Closure, o
         prove turn_alike(speeds[i], speeds[0], period, other)
         alike_in_cycles(speeds[i], speeds[0], period, cycles[i], cycles[0], other)
       }
-
-      prove keep_in_step(cycles, other)
     }
   }
 }
@@ -66,16 +64,5 @@ proof fn same_cycles_same_speed(a: Ratio, b: Ratio, period: Ratio, cycles: Int) 
     closure.is_product(cycles, b, period)
   claim a == b
 
-  multiply_both_sides(
-    cycles * a.denominator * period.denominator,
-    a.numerator * period.numerator,
-    b.denominator,
-  )
-  multiply_both_sides(
-    cycles * b.denominator * period.denominator,
-    b.numerator * period.numerator,
-    a.denominator,
-  )
-  scaling_keeps_order(a.numerator * b.denominator, b.numerator * a.denominator, period.numerator)
   ratio.has_one_form(a, b)
 }

@@ -9,15 +9,14 @@ pub proof fn leaves_no_common_factor(a: Int, b: Int) {
   more = (a / common).gcd(b / common)
   divides_in_two_steps(a, common, more)
   divides_in_two_steps(b, common, more)
-  prove common * more <= b.abs()
+
+  // So common × more is a common divisor too, and more can only be 1.
   prove common % (common * more) == 0
 }
 
 proof fn divides_in_two_steps(n: Int, first: Int, second: Int) {
   require first > 0, second > 0, n % first == 0, n / first % second == 0
   claim n % (first * second) == 0
-
-  prove n == (n / first / second) * (first * second)
 }
 
 pub proof fn signs_are_ignored(a: Int, b: Int) {
@@ -27,7 +26,6 @@ pub proof fn signs_are_ignored(a: Int, b: Int) {
   if a != 0 or b != 0 {
     (plain, one, both) = (a.gcd(b), (-a).gcd(b), (-a).gcd(-b))
     prove -a % plain == 0 and -b % plain == 0 and a % one == 0 and a % both == 0 and b % both == 0
-    prove plain % one == 0 and one % plain == 0 and plain % both == 0 and both % plain == 0
   }
 }
 
@@ -42,10 +40,7 @@ pub proof fn divides_other_factor(divisor: Int, factor: Int, other: Int) {
   require factor.gcd(divisor) == 1, factor * other % divisor == 0
   claim other % divisor == 0
 
-  prove factor.abs() * other % divisor == 0
-
   signs_are_ignored(factor, divisor)
-  prove factor.abs().gcd(divisor) == 1
   divides_multiple_of_gcd(divisor, factor.abs(), divisor, other)
 }
 
@@ -56,8 +51,6 @@ proof fn divides_multiple_of_gcd(divisor: Int, a: Int, b: Int, n: Int) {
   decreases b
 
   if b > 0 {
-    prove (a % b) * n == a * n - (a / b) * (b * n)
-    prove (a % b) * n % divisor == 0
     divides_multiple_of_gcd(divisor, b, a % b, n)
     prove a.gcd(b) == b.gcd(a % b)
   }

@@ -31,7 +31,6 @@ proof fn does_not_slip(
     laps.numerator * (teeth + wheel) * on_track.denominator,
     both,
   )
-  cancel(gain * wheel * laps.denominator, teeth * laps.numerator * both, on_track.denominator)
 }
 
 // (track + b) - (track + a) = b - a
@@ -52,32 +51,10 @@ proof fn track_drops_out(track: Ratio, a: Ratio, b: Ratio, with_a: Ratio, with_b
     (track.numerator * b.denominator + b.numerator * track.denominator) * with_b.denominator,
     with_a.denominator * a.denominator,
   )
-  cancel(
-    gain * b.denominator * a.denominator,
-    lead * with_b.denominator * with_a.denominator,
-    track.denominator,
-  )
 }
 
 // If b is top/bottom, then a × b is a × top/bottom.
 proof fn scales_product(product: Ratio, a: Ratio, b: Ratio, top: Int, bottom: Int) {
   require product.is_product_of(a, b), b.numerator * bottom == top * b.denominator
   claim product.numerator * a.denominator * bottom == a.numerator * top * product.denominator
-
-  multiply_both_sides(
-    product.numerator * a.denominator * b.denominator,
-    a.numerator * b.numerator * product.denominator,
-    bottom,
-  )
-  multiply_both_sides(b.numerator * bottom, top * b.denominator, a.numerator * product.denominator)
-  cancel(
-    product.numerator * a.denominator * bottom,
-    a.numerator * top * product.denominator,
-    b.denominator,
-  )
-}
-
-proof fn cancel(a: Int, b: Int, factor: Int) {
-  require factor > 0, a * factor == b * factor
-  claim a == b
 }

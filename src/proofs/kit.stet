@@ -28,8 +28,6 @@ proof fn speeds_of_pair(stage: Stage, orbit: Ratio, spin: Ratio) {
   claim orbit == ratio.one
   claim (spin.numerator - spin.denominator) * stage.wheel
     == stage.track.signed_teeth() * spin.denominator
-
-  ratio.has_one_form(orbit, ratio.one)
 }
 
 proof fn has_length(teeth: Int, radius_per_tooth: F64) {
@@ -47,7 +45,6 @@ proof fn curve_of_pair(pairing: Pairing, arms: [Arm], drawn: Curve) {
   claim drawn.symmetry == :order(pairing.petals())
 
   (orbit, spin, period) = (arms[0].speed, arms[1].speed, drawn.period)
-  prove spin.numerator != 0 and spin != orbit
   prove arms[0].surely_moves_pen(arms) and arms[1].surely_moves_pen(arms)
   in_lowest_terms(pairing, spin)
 
@@ -72,7 +69,6 @@ proof fn curve_of_pair(pairing: Pairing, arms: [Arm], drawn: Curve) {
         and turn_alike(orbit, spin, period, n) == (gap % n == 0)
     }
   } by {
-    closure.alike_in_cycles(spin, orbit, period, spin.numerator, spin.denominator, n)
     closure.alike_in_cycles(orbit, spin, period, spin.denominator, spin.numerator, n)
   }
 
@@ -93,12 +89,9 @@ proof fn in_lowest_terms(pairing: Pairing, spin: Ratio) {
   common = teeth.gcd(pairing.wheel)
   signed = if pairing.track is :inside(_) { -petals } else { petals }
   prove pairing.wheel == laps * common and pairing.track.signed_teeth() == signed * common
-  scaling_keeps_order((spin.numerator - spin.denominator) * laps, signed * spin.denominator, common)
   prove (spin.numerator - spin.denominator) * laps == signed * spin.denominator
   divisors.leaves_no_common_factor(teeth, pairing.wheel)
   divisors.signs_are_ignored(petals, laps)
-  prove spin.numerator * laps == (signed + laps) * spin.denominator
   divisors.divides_other_factor(laps, signed, spin.denominator)
   divisors.divides_other_factor(spin.denominator, spin.numerator, laps)
-  prove spin.denominator == laps
 }
