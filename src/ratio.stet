@@ -63,6 +63,10 @@ pub fn Ratio.times(self, other: Ratio) -> Ratio fails Problem {
   // Canceling across first means that only an answer that's too large can overflow.
   a = Ratio(@numerator, other.denominator)
   b = Ratio(other.numerator, @denominator)
+
+  // Canceling makes neither product larger. Without these steps, the proof is a long search.
+  proof shrinks(a.numerator, b.numerator, @numerator, other.numerator)
+  proof shrinks(a.denominator, b.denominator, other.denominator, @denominator)
   Ratio(product(a.numerator, b.numerator), product(a.denominator, b.denominator))
 }
 
@@ -111,4 +115,12 @@ pub proof fn has_one_form(a: Ratio, b: Ratio) {
   divisors.divides_other_factor(a.denominator, a.numerator, b.denominator)
   divisors.divides_other_factor(b.denominator, b.numerator, a.denominator)
   prove a.denominator == b.denominator
+}
+
+proof fn shrinks(a: Int, b: Int, above_a: Int, above_b: Int) {
+  require a.abs() <= above_a.abs(), b.abs() <= above_b.abs()
+  claim (a * b).abs() <= (above_a * above_b).abs()
+
+  mul_monotonic(a.abs(), above_a.abs(), b.abs())
+  mul_monotonic(b.abs(), above_b.abs(), above_a.abs())
 }
