@@ -1,4 +1,4 @@
-import guilloche { Arm, Band, Curve, Frame, Outline }
+import guilloche { Arm, Band, Curve, Frame, Outline, Point }
 import ./ladder { Ladder }
 import ./model {
   Radius, SmallArm, arm, arms_of, as_float, closed, filled_in, horseshoe, jagged, pair, pen_at,
@@ -88,6 +88,33 @@ test "so it is where wide cells bend a nearly straight line" {
   (inner, outer) = (Outline.circle(1.0, sides: each(3, 12)), Outline.circle(10.0, sides: 12))
   arms = [arm(10.0, 1), arm(1.0, each(2, -2, 6), 40.0)]
   expect matches_model(arms, Frame.around(inner, outer), ladder.by_rays(inner, outer), 2, 0.003)
+}
+
+// Whether a strand is near the pen's fitted place all through one turn, and at these times above
+// all. A pen that's at its center has no bearing, and so no one place.
+fn follows_pen(arms: [Arm], times: [F64], tolerance: F64) -> Bool {
+  (inner, outer) = (Outline.circle(20.0, 5), Outline.circle(40.0, 5))
+  model = ladder.by_rays(inner, outer)
+  path = model.unroll(arms, 1.0, 1.0) + times.map(time => ladder.polar_at(arms, time))
+  places = model.strand(path, 0.0)
+  strand = Band.weave(Curve(arms), Frame.around(inner, outer), 1, tolerance).strands[0]
+  var expected = List<Point>()
+  for i, at in path {
+    if at.radius > 1e-9 { expected.push(places[i]) }
+  }
+
+  stay_near(expected, strand, 2 * tolerance)
+}
+
+// Two arms that swing the pen along a line at this angle. It turns back at `time`, and half a swing
+// later.
+fn swing(length: F64, speed: Int, degrees: F64, time: F64) -> List<Arm> {
+  [speed, -speed].map(turns => arm(length, turns, degrees - 360 * time * F64(turns)))
+}
+
+test "a strand reaches the ends of an arc that the pen swings along" {
+  arms = swing(10.0, 1, 0.0, 0.1259) + swing(9.0, 2, 5.0, 0.1259)
+  expect follows_pen(arms, [0.1259, 0.6259], 0.002)
 }
 
 // The length of the strand that lies along the inner outline, in laps.

@@ -57,7 +57,7 @@ pub fn Ladder.point_at(self, along: F64, across: F64) -> Point {
 // The pen's angle, in turns, and its distance from the origin.
 pub data Polar { time: F64, angle: F64, radius: F64 }
 
-fn polar_at(arms: [Arm], time: F64) -> Polar {
+pub fn polar_at(arms: [Arm], time: F64) -> Polar {
   pen = pen_at(arms, time)
   Polar { time, angle: angle(pen), radius: pen.length() }
 }
