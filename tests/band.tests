@@ -1,8 +1,8 @@
 import guilloche { Arm, Band, Curve, Frame, Outline, Point }
 import ./ladder { Ladder }
 import ./model {
-  Radius, SmallArm, arm, arms_of, as_float, closed, filled_in, horseshoe, jagged, pair, pen_at,
-  segment_lengths, stay_between, stay_near, turned,
+  Length, Radius, SmallArm, arm, arms_of, as_float, closed, filled_in, horseshoe, jagged, pair,
+  pen_at, segment_lengths, stay_between, stay_near, turned,
 }
 
 fn ring(inner: F64, outer: F64) -> Frame {
@@ -115,6 +115,19 @@ fn swing(length: F64, speed: Int, degrees: F64, time: F64) -> List<Arm> {
 test "a strand reaches the ends of an arc that the pen swings along" {
   arms = swing(10.0, 1, 0.0, 0.1259) + swing(9.0, 2, 5.0, 0.1259)
   expect follows_pen(arms, [0.1259, 0.6259], 0.002)
+}
+
+type Fineness = Int where 4 <= it <= 11
+
+test "a strand reaches the tip of a hairpin, whenever the pen turns back" (
+  others: [(Length, u8); 2],
+  moment: u8,
+  fineness: Fineness,
+) {
+  time = F64(moment) / 1009
+  var arms = swing(10.0, 1, 0.0, time)
+  for i, (length, degrees) in others { arms += swing(F64(length), i + 2, F64(degrees), time) }
+  expect follows_pen(arms, [time, time + 0.5], 1.0.ldexp(-fineness))
 }
 
 // The length of the strand that lies along the inner outline, in laps.
