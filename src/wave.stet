@@ -1,5 +1,6 @@
 // A curve unrolled about its center, so that its angle runs along a band and its radius across.
 
+import arrays
 import math { tau }
 
 import ./curve { Curve }
@@ -103,13 +104,30 @@ fn Stretch.is_straight(self, curve: Curve, from: Polar, to: Polar) -> Bool {
   if from.sweep_to(to).abs() > 0.125 { return false }
 
   blur = 4 * @noise * (@per_lap / (tau * radius) + @per_radius)
-  chord = @offset(from, to)
+  lane = Lane { start: from, chord: @offset(from, to), margin: @tolerance + blur }
+  @stays_in(lane, curve, from, to)
+}
 
-  // One probe in the middle would miss an S.
-  [1.0 / 3, 2.0 / 3].all(share => {
-    probe = Polar.of(curve, from.time + (to.time - from.time) * share)
-    distance_to_chord(@offset(from, probe), chord) <= @tolerance + blur
-  })
+// The space round a chord of the stretched curve.
+data Lane { start: Polar, chord: Point, margin: F64 }
+
+// Tests the cubic through four evenly timed points, and not just the points, since the tip of a
+// hairpin can lie between them. A cubic strays at most 3/4 as far as its Bézier control points.
+fn Lane.holds(self, points: [Point; 4]) -> Bool {
+  [a, b, c, d] = points
+  controls = [b * 18.0 - a * 5.0 - c * 9.0 + d * 2.0, c * 18.0 - d * 5.0 - b * 9.0 + a * 2.0]
+  controls.all(control => 0.75 * distance_to_chord(control / 6.0, @chord) <= @margin)
+}
+
+fn Stretch.stays_in(self, lane: Lane, curve: Curve, from: Polar, to: Polar) -> Bool {
+  [early, late] = probes(curve, from, to)
+  lane.holds(arrays.map([from, early, late, to], at => @offset(lane.start, at)))
+}
+
+// One probe in the middle would miss an S.
+fn probes(curve: Curve, from: Polar, to: Polar) -> [Polar; 2] {
+  third = (to.time - from.time) / 3
+  [Polar.of(curve, from.time + third), Polar.of(curve, to.time - third)]
 }
 
 fn Stretch.offset(self, from: Polar, to: Polar) -> Point {
