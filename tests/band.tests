@@ -161,6 +161,11 @@ test "a pen that only touches its center, at a cusp, makes no such run" {
   expect laps_along_the_inside(arms) < 0.01
 }
 
+test "two passes through the center in quick succession make two runs" {
+  arms = [arm(1.0, 1, 100.6), arm(-1.99999, 2, 201.2), arm(1.0, 3, 301.8)]
+  expect laps_along_the_inside(arms).is_near(1.0, 0.02)
+}
+
 test "a band reaches both outlines and stays between them" (
   others: [SmallArm; 3],
   inside: [Radius; 5],
