@@ -2,7 +2,7 @@ import guilloche { Arm, Band, Curve, Frame, Outline, Point }
 import ./ladder { Ladder }
 import ./model {
   Length, Radius, SmallArm, arm, arms_of, as_float, closed, filled_in, horseshoe, jagged, pair,
-  pen_at, segment_lengths, stay_between, stay_near, turned,
+  pen_at, point, segment_lengths, stay_between, stay_near, turned,
 }
 
 fn ring(inner: F64, outer: F64) -> Frame {
@@ -164,6 +164,38 @@ test "a pen that only touches its center, at a cusp, makes no such run" {
 test "two passes through the center in quick succession make two runs" {
   arms = [arm(1.0, 1, 100.6), arm(-1.99999, 2, 201.2), arm(1.0, 3, 301.8)]
   expect laps_along_the_inside(arms).is_near(1.0, 0.02)
+}
+
+type Closeness = Int where 3 <= it <= 16
+data NearMiss { closeness: Closeness, is_on_left: Bool }
+
+// With z going round the unit circle, the pen is at z (z - a) (z - b). So it comes as close to its
+// center as z does to a or b.
+fn arms_with_roots(a: Point, b: Point) -> List<Arm> {
+  [(a.rotate(b), 1), (-(a + b), 2), (point(1.0, 0.0), 3)].map(((tip, speed)) => {
+    arm(tip.length(), speed, tip.y.atan2(tip.x).to_degrees())
+  })
+}
+
+test "a strand follows the pen past its center, however close and however soon again" (
+  misses: [NearMiss; 2],
+  degrees: u8,
+  soon: Closeness,
+) {
+  var roots = List<Point>(), times = List<F64>()
+  for i, miss in misses {
+    (time, gap) = (F64(degrees) / 360 + F64(i).ldexp(-soon), 1.0.ldexp(-miss.closeness))
+    roots.push(turned(point(if miss.is_on_left { 1.0 - gap } else { 1.0 + gap }, 0.0), time))
+    for step in -8..=8 { times.push(time + gap * F64(step) / 16) }
+  }
+
+  expect follows_pen(arms_with_roots(roots[0], roots[1]), times, 0.1)
+}
+
+test "so it does round a small loop that starts and ends at the center" {
+  span = 1.0 / F64(each(32, 48, 64, 96, 100, 192))
+  arms = arms_with_roots(point(1.0, 0.0), turned(point(1.0, 0.0), span))
+  expect follows_pen(arms, [span / 2], 0.0005)
 }
 
 test "a band reaches both outlines and stays between them" (
