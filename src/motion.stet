@@ -64,6 +64,11 @@ pub fn Motion.sample(self, tolerance: F64, max_chords: Int) -> List<Sample>? {
   samples
 }
 
+// Between two samples, the pen is never further than this from either.
+pub fn Motion.max_wander(self, from: Sample, to: Sample) -> F64 {
+  (to.point - from.point).length() + @chord_error(from, to)
+}
+
 // An upper bound on the distance from the arc to its chord, and from the chord to the arc. It comes
 // from derivatives and not from trial points, which a small fast loop could slip between.
 //

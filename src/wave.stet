@@ -5,6 +5,7 @@ import math { tau }
 
 import ./curve { Curve }
 import ./frame { Spot }
+import ./motion { Sample }
 import ./plane { Point, bearing }
 import ./problem { Problem }
 
@@ -53,12 +54,14 @@ pub fn Wave.spots(self, shift: F64) -> List<Spot> {
   })
 }
 
-data Polar { time: F64, bearing: F64, radius: F64 }
+data Polar { time: F64, point: Point, bearing: F64, radius: F64 }
 
 fn Polar.of(curve: Curve, time: F64) -> Polar {
   point = curve.motion.position(time)
-  Polar { time, bearing: bearing(point), radius: point.length() }
+  Polar { time, point, bearing: bearing(point), radius: point.length() }
 }
+
+fn Polar.sample(self) -> Sample { Sample { time: @time, point: @point } }
 
 fn Polar.sweep_to(self, other: Polar) -> F64 { shorter_way(other.bearing - @bearing) }
 
@@ -95,9 +98,12 @@ fn Stretch.refine(self, curve: Curve, rough: [Polar], max_steps: Int) -> List<Po
 
 fn Stretch.is_straight(self, curve: Curve, from: Polar, to: Polar) -> Bool {
   // Where the pen goes through the center, its bearing jumps however short the step is. The jump
-  // has to lie between samples that are both as good as there.
+  // has to lie between samples that are both as good as there, with no loop between them.
   radius = max(from.radius, to.radius)
-  if radius <= 4 * @noise { return true }
+  if radius <= 4 * @noise {
+    return probes(curve, from, to).all(probe => probe.radius <= 8 * @noise)
+  }
+
   if min(from.radius, to.radius) <= @noise { return false }
 
   // A wide sweep might have gone the other way round.
@@ -119,9 +125,21 @@ fn Lane.holds(self, points: [Point; 4]) -> Bool {
   controls.all(control => 0.75 * distance_to_chord(control / 6.0, @chord) <= @margin)
 }
 
+// Near the center, the slightest move can swing the bearing through a whole lap. So probes only
+// speak for a step that surely keeps clear of it, and any other is probed more closely.
 fn Stretch.stays_in(self, lane: Lane, curve: Curve, from: Polar, to: Polar) -> Bool {
   [early, late] = probes(curve, from, to)
-  lane.holds(arrays.map([from, early, late, to], at => @offset(lane.start, at)))
+  if not lane.holds(arrays.map([from, early, late, to], at => @offset(lane.start, at))) {
+    return false
+  }
+
+  if curve.motion.max_wander(from.sample(), to.sample()) <= min(from.radius, to.radius) / 2 {
+    return true
+  }
+
+  [(from, early), (early, late), (late, to)].all(((a, b)) => {
+    max(a.radius, b.radius) <= 4 * @noise or @stays_in(lane, curve, a, b)
+  })
 }
 
 // One probe in the middle would miss an S.
