@@ -55,6 +55,12 @@ test "a border is measured by distance from its first corner" {
   expect frame.point_at(F64.nan(), 0.0) fails :not_finite
 }
 
+test "closed outlines that run opposite ways are joined straight across" {
+  inner = Outline { points: closed(Outline.circle(1.0, sides: 12)).reversed() }
+  outer = Outline { points: closed(Outline.circle(3.0, sides: 12)) }
+  expect Frame.point_to_point(inner, outer).width.is_near(2.0, 1e-12)
+}
+
 test "a shape with no center can only be joined point to point" {
   (inner, outer) = horseshoe()
   expect Frame.around(inner, outer, point(15.0, 5.0)) fails :not_around_center
