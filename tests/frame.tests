@@ -61,6 +61,45 @@ test "closed outlines that run opposite ways are joined straight across" {
   expect Frame.point_to_point(inner, outer).width.is_near(2.0, 1e-12)
 }
 
+type Ending = open | closed | closed_but_for_rounding
+
+// The same polygon from the same first point.
+fn respelled(outline: Outline, is_backward: Bool, ending: Ending) -> Outline {
+  var points = copy outline.points
+  if is_backward { points[1..].reverse() }
+  match ending {
+    :open => {}
+    :closed => points.push(points[0])
+    :closed_but_for_rounding => points.push(turned(points[0], 1.0))
+  }
+
+  Outline { points }
+}
+
+test "a frame is the same whichever way its outlines run, and whether or not they're closed" (
+  inside: [Radius; 8],
+  outside: [Radius; 8],
+  are_backward: [Bool; 2],
+  ending: Ending,
+) {
+  (inner, outer) = each(
+    (jagged(inside, 0.0, 0.1), jagged(outside, 40.0, 0.1)),
+    (Outline.rectangle(50.0, 20.0, 0.0, 2), Outline.rectangle(60.0, 30.0, 5.0, 2)),
+  )
+
+  hole = respelled(inner, are_backward[0], ending)
+  rim = respelled(outer, are_backward[1], ending)
+  for (frame, model) in [
+    (Frame.point_to_point(hole, rim), ladder.point_to_point(inner, outer)),
+    (Frame.around(hole, rim), ladder.by_rays(inner, outer)),
+  ] {
+    for i in 0..17 {
+      along = F64(i) / 17
+      expect distance(frame.point_at(along, 0.3), model.point_at(along, 0.3)) < 1e-9
+    }
+  }
+}
+
 test "a shape with no center can only be joined point to point" {
   (inner, outer) = horseshoe()
   expect Frame.around(inner, outer, point(15.0, 5.0)) fails :not_around_center
