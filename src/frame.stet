@@ -51,8 +51,18 @@ pub fn Frame.around(inner: Outline, outer: Outline, center: Point = origin) -> F
 // Joins each point of the inner outline to the same-numbered point of the outer. This suits
 // borders, whose loops rays would slant, and shapes that have no center.
 pub fn Frame.point_to_point(inner: Outline, outer: Outline) -> Frame fails Problem {
-  (inside, outside) = (inner.forward(), outer.forward())
-  if inside.size != outside.size { fail :point_counts_differ(inside.size, outside.size) }
+  // Turning one outline round would move its closing point up to second, and put the two out of
+  // step.
+  (inside, outside) = if inner.repeats_start() and outer.repeats_start() {
+    (inner.without_last().forward(), outer.without_last().forward())
+  } else {
+    (inner.forward(), outer.forward())
+  }
+
+  if inside.size != outside.size {
+    fail :point_counts_differ(inner.points.size, outer.points.size)
+  }
+
   crossing = polygon.self_crossing(inside) else polygon.self_crossing(outside)
   if crossing is some(corner) { fail :crosses_itself_near(corner) }
 

@@ -61,6 +61,16 @@ pub fn Outline.rectangle(
   Outline { points }
 }
 
+// Whether it ends on its first point, give or take rounding.
+internal fn Outline.repeats_start(self) -> Bool {
+  [first, .., last] = @points else return false
+  (last - first).length() < plane.resolution(@points)
+}
+
+internal fn Outline.without_last(self) -> Outline {
+  Outline { points: @points[..@points.size - 1] }
+}
+
 // The same points from the same start, running the way that angles grow.
 internal fn Outline.forward(self) -> List<Point> fails Problem {
   if not @points.all(p => (8 * p.length_squared()).is_finite()) { fail :not_finite }
