@@ -169,6 +169,15 @@ test "steps that are in line are refused if they touch, and only then" {
   }
 }
 
+test "steps that touch are refused on a slant too" {
+  (inner, outer) = (slanted(stepped(3, 1, 5), 45), slanted(stepped(9, 3, 7), 45))
+  expect Frame.point_to_point(inner, outer) fails :outlines_not_nested
+}
+
+fn slanted(outline: Outline, degrees: Int) -> Outline {
+  Outline { points: outline.points.map(p => turned(p, F64(degrees) / 360)) }
+}
+
 test "an outline that crosses itself has no inside to fit a band to" {
   (inner, outer) = each(
     (polygon([(3, 0), (-3, 3), (-3, -3), (3, 1)]), polygon([(3, 6), (-6, 6), (-6, -6), (3, -6)])),
