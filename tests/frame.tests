@@ -178,6 +178,31 @@ fn slanted(outline: Outline, degrees: Int) -> Outline {
   Outline { points: outline.points.map(p => turned(p, F64(degrees) / 360)) }
 }
 
+type Step = Int where 1 <= it <= 8
+
+fn can_join(inner: Outline, outer: Outline) -> Bool {
+  _ = Frame.point_to_point(inner, outer) catch _ { return false }
+  true
+}
+
+// On the grid, the arithmetic is exact.
+test "turning two outlines never changes whether they can be joined" (
+  steps: [Step; 4],
+  degrees: u8,
+) {
+  // The horseshoe's arms are apart, meet at a corner, or overlap.
+  tip = (6 + steps[0], 20 + steps[1])
+  (inner, outer) = each(
+    (stepped(3, steps[0], steps[1]), stepped(9, steps[2], steps[3])),
+    (
+      polygon([(2, 2), (28, 2), (28, 20), (22, 20), (22, 8), (8, 8), (8, 28), (2, 28)]),
+      polygon([(0, 0), (30, 0), (30, 30), tip, (20, 10), (10, 10), (10, 30), (0, 30)]),
+    ),
+  )
+
+  expect can_join(slanted(inner, degrees), slanted(outer, degrees)) == can_join(inner, outer)
+}
+
 test "an outline that crosses itself has no inside to fit a band to" {
   (inner, outer) = each(
     (polygon([(3, 0), (-3, 3), (-3, -3), (3, 1)]), polygon([(3, 6), (-6, 6), (-6, -6), (3, -6)])),
