@@ -26,3 +26,9 @@ pub fn resolution(points: [Point]) -> F64 {
   for p in points { extent = max(extent, p.max_abs_component()) }
   extent * 1e-12
 }
+
+// The chord starts at the origin.
+pub fn distance_to_chord(point: Point, chord: Point) -> F64 {
+  heading = chord.normalize_or_zero()
+  (point - heading * point.dot(heading).clamp(0.0, chord.length())).length()
+}

@@ -1,6 +1,6 @@
 // Checks on the corners of an outline.
 
-import ./plane { Point }
+import ./plane { Point, distance_to_chord }
 
 // Leaves out each point that the next one repeats, counting the first as next after the last.
 pub fn corners(points: [Point]) -> List<Point> {
@@ -24,15 +24,13 @@ pub fn touch(first: [Point], second: [Point]) -> Bool {
 
 // Returns a corner of a side that meets another, among the pairs whose numbers should be apart.
 fn meeting(take all: List<Side>, should_be_apart: fn(Int, Int) -> Bool) -> Point? {
+  near = plane.resolution(all.map(side => side.from))
   by_left = all.sorted_by(side => side.low().x)
   for i, side in by_left {
     for other in by_left[i + 1..] {
-      if other.low().x > side.high().x { break }
-      if should_be_apart(side.number, other.number)
-          and side.reaches(other)
-          and other.reaches(side) {
-        return side.from
-      }
+      if other.low().x > side.high().x + near { break }
+      if other.low().y > side.high().y + near or side.low().y > other.high().y + near { continue }
+      if should_be_apart(side.number, other.number) and side.meets(other, near) { return side.from }
     }
   }
 
@@ -52,9 +50,19 @@ fn sides(points: [Point]) -> List<Side> {
 fn Side.low(self) -> Point { @from.min(@to) }
 fn Side.high(self) -> Point { @from.max(@to) }
 
-// Whether it gets as high as the other side's lower end, and meets the line through that side.
-fn Side.reaches(self, other: Side) -> Bool {
+// Whether two sides whose bounds overlap cross, or come within `near` of each other.
+fn Side.meets(self, other: Side, near: F64) -> Bool {
+  (@reaches_line_of(other) and other.reaches_line_of(self))
+    or @ends_near(other, near)
+    or other.ends_near(self, near)
+}
+
+fn Side.reaches_line_of(self, other: Side) -> Bool {
   heading = other.to - other.from
   (a, b) = (heading.cross(@from - other.from), heading.cross(@to - other.from))
-  @high().y >= other.low().y and min(a, b) <= 0.0 <= max(a, b)
+  min(a, b) <= 0.0 <= max(a, b)
+}
+
+fn Side.ends_near(self, other: Side, near: F64) -> Bool {
+  [@from, @to].any(end => distance_to_chord(end - other.from, other.to - other.from) <= near)
 }

@@ -6,7 +6,7 @@ import math { tau }
 import ./curve { Curve }
 import ./frame { Spot }
 import ./motion { Sample }
-import ./plane { Point, bearing }
+import ./plane { Point, bearing, distance_to_chord }
 import ./problem { Problem }
 
 // One petal, whose `across` spans 0 to 1. The next petal begins advance/petals of a lap further on.
@@ -150,10 +150,4 @@ fn probes(curve: Curve, from: Polar, to: Polar) -> [Polar; 2] {
 
 fn Stretch.offset(self, from: Polar, to: Polar) -> Point {
   Point { x: from.sweep_to(to) * @per_lap, y: (to.radius - from.radius) * @per_radius }
-}
-
-// The chord starts at the origin.
-fn distance_to_chord(point: Point, chord: Point) -> F64 {
-  heading = chord.normalize_or_zero()
-  (point - heading * point.dot(heading).clamp(0.0, chord.length())).length()
 }
