@@ -1,6 +1,27 @@
 // Runs inputs far larger than a drawing needs.
 
-import guilloche { Band, Frame, Gears, Kit, Outline, Ratio, Stage }
+import guilloche { Band, Frame, Gears, Kit, Outline, Point, Ratio, Stage }
+
+// A regular polygon of 300,000 points in all, whose first corner is at this angle.
+fn dotted(radius: F64, corners: Int, degrees: F64) -> Outline {
+  turn = Point { x: degrees.to_radians().cos(), y: degrees.to_radians().sin() }
+  ends = Outline.circle(radius, corners).points.map(p => p.rotate(turn))
+  per_side = 300_000 / corners
+  points = List.filled_by(corners * per_side, i => {
+    ends[i / per_side].mix(ends[(i / per_side + 1) % corners], F64(i % per_side) / F64(per_side))
+  })
+
+  Outline { points }
+}
+
+// It takes a fraction of a second, unless each side is compared with a good share of the rest.
+fn joins_quickly(corners: Int, degrees: F64) {
+  start = Clock.monotonic()
+  _ = Frame.point_to_point(dotted(50.0, corners, degrees), dotted(60.0, corners, degrees))
+  if Clock.monotonic() - start > 10s {
+    panic("slow to join {corners} corners at {degrees} degrees")
+  }
+}
 
 fn main() {
   stages: List<Stage> = [
@@ -26,6 +47,8 @@ fn main() {
   if not band.strands.all(strand => strand.all(p => 49.999999 < p.length() < 90.000001)) {
     panic("a strand outside its frame")
   }
+
+  joins_quickly(4, 45.0)
 
   // A track of 997 takes the 996 smaller wheels inside it, and the 999 others outside.
   teeth = List.filled_by(1000, i => i + 1)
