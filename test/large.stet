@@ -48,7 +48,9 @@ fn main() {
     panic("a strand outside its frame")
   }
 
-  joins_quickly(4, 45.0)
+  for (corners, degrees) in [(3, 0.0), (3, 90.0), (4, 45.0), (4, 0.0), (4, 17.0), (1000, 0.0)] {
+    joins_quickly(corners, degrees)
+  }
 
   // A track of 997 takes the 996 smaller wheels inside it, and the 999 others outside.
   teeth = List.filled_by(1000, i => i + 1)
