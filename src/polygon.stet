@@ -23,18 +23,44 @@ pub fn touch(first: [Point], second: [Point]) -> Bool {
 }
 
 // Returns a corner of a side that meets another, among the pairs whose numbers should be apart.
-fn meeting(take all: List<Side>, should_be_apart: fn(Int, Int) -> Bool) -> Point? {
+// It compares whole runs of sides, and only splits two runs whose bounds come close.
+fn meeting(all: [Side], should_be_apart: fn(Int, Int) -> Bool) -> Point? {
   near = plane.resolution(all.map(side => side.from))
-  by_left = all.sorted_by(side => side.low().x)
-  for i, side in by_left {
-    for other in by_left[i + 1..] {
-      if other.low().x > side.high().x + near { break }
-      if other.low().y > side.high().y + near or side.low().y > other.high().y + near { continue }
+  bounds = bounds_of_runs(all)
+  var pairs = List<(Int, Int)>()
+  for run in 1..all.size { pairs.push((2 * run, 2 * run + 1)) }
+  while pairs.pop() is some((a, b)) {
+    if not bounds[a].is_near(bounds[b], near) { continue }
+    (longer, shorter) = (min(a, b), max(a, b))
+    if longer < all.size {
+      pairs.extend([(2 * longer, shorter), (2 * longer + 1, shorter)])
+    } else {
+      (side, other) = (all[a - all.size], all[b - all.size])
       if should_be_apart(side.number, other.number) and side.meets(other, near) { return side.from }
     }
   }
 
   none
+}
+
+data Bounds { low: Point, high: Point }
+
+fn Bounds.is_near(self, other: Bounds, near: F64) -> Bool {
+  gap = (@low - other.high).max(other.low - @high)
+  max(gap.x, gap.y) <= near
+}
+
+// The runs are numbered as in a heap. Run 1 has every side, run n is runs 2n and 2n + 1 together,
+// and the second half of the list is single sides.
+fn bounds_of_runs(all: [Side]) -> List<Bounds> {
+  singles = all.map(side => Bounds { low: side.from.min(side.to), high: side.from.max(side.to) })
+  var bounds = singles + singles
+  for run in reverse 1..all.size {
+    (a, b) = (bounds[2 * run], bounds[2 * run + 1])
+    bounds[run] = Bounds { low: a.low.min(b.low), high: a.high.max(b.high) }
+  }
+
+  bounds
 }
 
 data Side { number: Int, from: Point, to: Point }
@@ -46,9 +72,6 @@ fn sides(points: [Point]) -> List<Side> {
     to: points[(i + 1) % points.size],
   })
 }
-
-fn Side.low(self) -> Point { @from.min(@to) }
-fn Side.high(self) -> Point { @from.max(@to) }
 
 // Whether two sides whose bounds overlap cross, or come within `near` of each other.
 fn Side.meets(self, other: Side, near: F64) -> Bool {
