@@ -240,6 +240,11 @@ test "a strand is smooth, however far the curve is stretched" (others: [SmallArm
   }
 }
 
+test "a curve that's far from the origin isn't taken for a circle" {
+  curve = Curve([arm(3.0, 1), arm(1.0, -4), arm(1e15, 0)])
+  expect Band.weave(curve, ring(20.0, 40.0), 1, 0.001) succeeds
+}
+
 test "the finest tolerance that a band offers is accepted" {
   (curve, frame) = (pair(:inside(96), 36, 20.0).curve(), ring(10.0, 20.0))
   _ = Band.weave(curve, frame, 1, 0.0) catch :tolerance_too_fine(finest) {
