@@ -245,6 +245,13 @@ test "a curve that's far from the origin isn't taken for a circle" {
   expect Band.weave(curve, ring(20.0, 40.0), 1, 0.001) succeeds
 }
 
+test "moving a curve doesn't change its band" (others: [SmallArm; 3], doublings: u8) {
+  arms = arms_of(others) + [arm(1.0, 10)]
+  moved = arms + [arm(1.0.ldexp(doublings), 0)]
+  frame = Frame.around(Outline.circle(20.0, 5), Outline.circle(40.0, 5))
+  expect Band.weave(Curve(moved), frame, 1, 0.5) == Band.weave(Curve(arms), frame, 1, 0.5)
+}
+
 test "the finest tolerance that a band offers is accepted" {
   (curve, frame) = (pair(:inside(96), 36, 20.0).curve(), ring(10.0, 20.0))
   _ = Band.weave(curve, frame, 1, 0.0) catch :tolerance_too_fine(finest) {
