@@ -30,6 +30,7 @@ pub type Curve {
   internal petals: Int,
   internal stride: Int,    // Each petal is drawn stride/petals of a turn on from the last.
   internal rounding: F64,  // A bound on the rounding error in a traced point.
+  internal noise: F64,     // The same for a point of the motion, which the center doesn't affect.
 } where 0 <= stride < petals
 
 pub fn Curve.new(arms: [Arm]) -> Curve fails Problem {
@@ -62,7 +63,8 @@ pub fn Curve.new(arms: [Arm]) -> Curve fails Problem {
 
   // An angle's rounding error grows with the turns that have been made.
   travel = rotors.sum(rotor => rotor.start.length() * tau * rotor.turns.abs())
-  rounding = 2 * rounding_of_sum(arms) + 4 * F64.epsilon() * travel * reach + F64.smallest_normal()
+  in_angles = 4 * F64.epsilon() * travel * reach + F64.smallest_normal()
+  turning = arms.filter(arm => arm.speed != ratio.zero)
 
   Curve {
     period: closure.period,
@@ -72,7 +74,8 @@ pub fn Curve.new(arms: [Arm]) -> Curve fails Problem {
     motion: Motion { rotors },
     petals,
     stride: closure.cycles[0].floor_mod(petals),
-    rounding,
+    rounding: 2 * rounding_of_sum(arms) + in_angles,
+    noise: (2 * rounding_of_sum(turning) + in_angles) / reach,
   }
 }
 

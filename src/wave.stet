@@ -20,23 +20,24 @@ pub fn Wave.new(curve: Curve, size: Point, tolerance: F64, max_points: Int) -> W
 
   rough = List.filled_by(steps + 1, i => Polar.of(curve, F64(i) / F64(steps)))
   (low, high) = radius_range(rough)
-  noise = curve.rounding / curve.reach
-  if high - low <= 2 * noise { fail :curve_is_a_circle }
+  if high - low <= 2 * curve.noise { fail :curve_is_a_circle }
 
-  stretch = Stretch { per_lap: size.x, per_radius: size.y / (high - low), tolerance, noise }
+  stretch = Stretch { per_lap: size.x, per_radius: size.y / (high - low), tolerance }
   samples =
     stretch.refine(curve, rough, max_points / curve.petals) else fail :too_many_points(max_points)
-  Wave.of_samples(samples, curve, noise)
+  Wave.of_samples(samples, curve)
 }
 
-// A sample that's within `noise` of the center has no bearing of its own, so it takes a neighbor's.
-fn Wave.of_samples(samples: [Polar], curve: Curve, noise: F64) -> Wave {
+// A sample that's within rounding of the center has no bearing of its own, so it takes a
+// neighbor's.
+fn Wave.of_samples(samples: [Polar], curve: Curve) -> Wave {
   kept = samples[..samples.size - 1]  // The last sample is the next petal's first.
   (low, high) = radius_range(kept)
-  first = samples.first_where(sample => sample.radius > noise) else panic("the radius has a range")
+  first =
+    samples.first_where(sample => sample.radius > curve.noise) else panic("the radius has a range")
   var petal = List<Spot>(), along = first.bearing
   for sample in kept {
-    if sample.radius > noise { along += shorter_way(sample.bearing - along) }
+    if sample.radius > curve.noise { along += shorter_way(sample.bearing - along) }
     petal.push(Spot { along, across: (sample.radius - low) / (high - low) })
   }
 
@@ -77,8 +78,8 @@ fn radius_range(samples: [Polar]) -> (F64, F64) {
   (low, high)
 }
 
-// How the unrolled curve is magnified. `noise` is the rounding error in a point before that.
-data Stretch { per_lap: F64, per_radius: F64, tolerance: F64, noise: F64 }
+// How the unrolled curve is magnified.
+data Stretch { per_lap: F64, per_radius: F64, tolerance: F64 }
 
 // Halves each step until it's straight enough. Returns none if that takes more than max_steps.
 fn Stretch.refine(self, curve: Curve, rough: [Polar], max_steps: Int) -> List<Polar>? {
@@ -100,16 +101,16 @@ fn Stretch.is_straight(self, curve: Curve, from: Polar, to: Polar) -> Bool {
   // Where the pen goes through the center, its bearing jumps however short the step is. The jump
   // has to lie between samples that are both as good as there, with no loop between them.
   radius = max(from.radius, to.radius)
-  if radius <= 4 * @noise {
-    return probes(curve, from, to).all(probe => probe.radius <= 8 * @noise)
+  if radius <= 4 * curve.noise {
+    return probes(curve, from, to).all(probe => probe.radius <= 8 * curve.noise)
   }
 
-  if min(from.radius, to.radius) <= @noise { return false }
+  if min(from.radius, to.radius) <= curve.noise { return false }
 
   // A wide sweep might have gone the other way round.
   if from.sweep_to(to).abs() > 0.125 { return false }
 
-  blur = 4 * @noise * (@per_lap / (tau * radius) + @per_radius)
+  blur = 4 * curve.noise * (@per_lap / (tau * radius) + @per_radius)
   lane = Lane { start: from, chord: @offset(from, to), margin: @tolerance + blur }
   @stays_in(lane, curve, from, to)
 }
@@ -138,7 +139,7 @@ fn Stretch.stays_in(self, lane: Lane, curve: Curve, from: Polar, to: Polar) -> B
   }
 
   [(from, early), (early, late), (late, to)].all(((a, b)) => {
-    max(a.radius, b.radius) <= 4 * @noise or @stays_in(lane, curve, a, b)
+    max(a.radius, b.radius) <= 4 * curve.noise or @stays_in(lane, curve, a, b)
   })
 }
 

@@ -246,8 +246,11 @@ test "a curve that's far from the origin isn't taken for a circle" {
 }
 
 test "moving a curve doesn't change its band" (others: [SmallArm; 3], doublings: u8) {
-  arms = arms_of(others) + [arm(1.0, 10)]
-  moved = arms + [arm(1.0.ldexp(doublings), 0)]
+  given = arms_of(others) + [arm(1.0, 10), arm(1.0.ldexp(doublings), 0)]
+
+  // The still arms go last, so that the rest are added up in one order, to the last bit.
+  arms = given.filter(one => one.speed.numerator != 0)
+  moved = arms + given.filter(one => one.speed.numerator == 0)
   frame = Frame.around(Outline.circle(20.0, 5), Outline.circle(40.0, 5))
   expect Band.weave(Curve(moved), frame, 1, 0.5) == Band.weave(Curve(arms), frame, 1, 0.5)
 }
