@@ -265,6 +265,11 @@ test "the finest tolerance that a band offers is accepted" {
   panic("no band can be woven exactly")
 }
 
+test "a ripple that's nearly lost in rounding can't be stretched to a fine tolerance" {
+  curve = Curve([arm(1.0, 1), arm(1e-12, -4)])
+  expect Band.weave(curve, ring(20.0, 40.0), 1, 0.001) fails :tolerance_too_fine(_)
+}
+
 test "a band that can't be made is refused" {
   (curve, frame) = (pair(:inside(96), 36, 20.0).curve(), ring(10.0, 20.0))
   expect Band.weave(curve, frame, 0, 0.1) fails :too_few_copies(0)
