@@ -270,6 +270,33 @@ test "a ripple that's nearly lost in rounding can't be stretched to a fine toler
   expect Band.weave(curve, ring(20.0, 40.0), 1, 0.001) fails :tolerance_too_fine(_)
 }
 
+type Faintness = Int where 24 <= it <= 45
+type Petals = Int where 1 <= it <= 5
+
+fn finest_tolerance(curve: Curve, frame: Frame) -> F64 {
+  _ = Band.weave(curve, frame, 1, 0.0) catch :tolerance_too_fine(finest) { return finest }
+  panic("no band can be woven exactly")
+}
+
+test "a band meets the tolerance that it offers, however faint its curve's ripple" (
+  faintness: Faintness,
+  petals: Petals,
+  degrees: u8,
+) {
+  (inner, outer) = (Outline.circle(20.0, 5), Outline.circle(40.0, 5))
+  (frame, model) = (Frame.around(inner, outer), ladder.by_rays(inner, outer))
+  curve = Curve([arm(1.0, 1), arm(1.0.ldexp(-faintness), 1 + petals, F64(degrees))])
+  tolerance = max(finest_tolerance(curve, frame), 1e-4)
+
+  // So faint a ripple unrolls to a sine wave.
+  expected = List.filled_by(997, i => {
+    along = F64(i) / 997
+    model.point_at(along, 0.5 + turned(point(0.5, 0.0), F64(petals) * along + F64(degrees) / 360).x)
+  })
+
+  expect stay_near(expected, Band.weave(curve, frame, 1, tolerance).strands[0], 2 * tolerance)
+}
+
 test "a band that can't be made is refused" {
   (curve, frame) = (pair(:inside(96), 36, 20.0).curve(), ring(10.0, 20.0))
   expect Band.weave(curve, frame, 0, 0.1) fails :too_few_copies(0)
