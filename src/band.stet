@@ -4,7 +4,7 @@ import ./curve { Curve }
 import ./frame { Frame }
 import ./plane { Point }
 import ./problem { Problem }
-import ./wave { Wave }
+import ./wave { Wave, finest_tolerance }
 
 // Each strand is a polyline that ends on its first point.
 pub data Band { strands: List<List<Point>> }
@@ -29,7 +29,8 @@ pub fn Band.weave(
   claim if succeeds { result.strands.sum(strand => strand.size) <= max_points }
 
   if copies < 1 { fail :too_few_copies(copies) }
-  if not (tolerance >= frame.resolution) { fail :tolerance_too_fine(frame.resolution) }
+  finest = max(frame.resolution, finest_tolerance(curve, frame.width, max_points))
+  if not (tolerance >= finest) { fail :tolerance_too_fine(finest) }
 
   // Half of the tolerance is for unrolling the curve, and half for bending it round the frame.
   wave = Wave(curve, Point { x: frame.length, y: frame.width }, tolerance / 2, max_points)

@@ -12,19 +12,32 @@ import ./problem { Problem }
 // One petal, whose `across` spans 0 to 1. The next petal begins advance/petals of a lap further on.
 pub type Wave { petal: List<Spot>, pub readonly petals: Int, advance: F64 }
 
-// Samples the curve finely enough to look smooth when a lap of it is stretched to `size`.
-pub fn Wave.new(curve: Curve, size: Point, tolerance: F64, max_points: Int) -> Wave fails Problem {
+// A first look at one petal, in even steps, and how far its radius rises and falls.
+type Sketch { samples: List<Polar>, rise: F64 }
+
+fn Sketch.new(curve: Curve, max_points: Int) -> Sketch fails Problem {
   // Any rise and fall of the radius is at most twice as fast as the fastest arm.
   steps = (32 * curve.motion.fastest_turns()).ceil().to_int() else fail :too_many_points(max_points)
   if steps > max_points / curve.petals { fail :too_many_points(max_points) }
 
-  rough = List.filled_by(steps + 1, i => Polar.of(curve, F64(i) / F64(steps)))
-  (low, high) = radius_range(rough)
+  samples = List.filled_by(steps + 1, i => Polar.of(curve, F64(i) / F64(steps)))
+  (low, high) = radius_range(samples)
   if high - low <= 2 * curve.noise { fail :curve_is_a_circle }
+  Sketch { samples, rise: high - low }
+}
 
-  stretch = Stretch { per_lap: size.x, per_radius: size.y / (high - low), tolerance }
-  samples =
-    stretch.refine(curve, rough, max_points / curve.petals) else fail :too_many_points(max_points)
+// Stretching the radius across a band stretches its rounding too. At this tolerance, what a step is
+// allowed for that comes to a quarter of it.
+pub fn finest_tolerance(curve: Curve, width: F64, max_points: Int) -> F64 fails Problem {
+  16 * curve.noise * width / Sketch(curve, max_points).rise
+}
+
+// Samples the curve finely enough to look smooth when a lap of it is stretched to `size`.
+pub fn Wave.new(curve: Curve, size: Point, tolerance: F64, max_points: Int) -> Wave fails Problem {
+  sketch = Sketch(curve, max_points)
+  stretch = Stretch { per_lap: size.x, per_radius: size.y / sketch.rise, tolerance }
+  samples = stretch.refine(curve, sketch.samples, max_points / curve.petals)
+    else fail :too_many_points(max_points)
   Wave.of_samples(samples, curve)
 }
 

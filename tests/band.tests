@@ -257,12 +257,8 @@ test "moving a curve doesn't change its band" (others: [SmallArm; 3], doublings:
 
 test "the finest tolerance that a band offers is accepted" {
   (curve, frame) = (pair(:inside(96), 36, 20.0).curve(), ring(10.0, 20.0))
-  _ = Band.weave(curve, frame, 1, 0.0) catch :tolerance_too_fine(finest) {
-    expect Band.weave(curve, frame, 1, finest, max_points: 1000) fails :too_many_points(1000)
-    return
-  }
-
-  panic("no band can be woven exactly")
+  finest = finest_tolerance(curve, frame)
+  expect Band.weave(curve, frame, 1, finest, max_points: 1000) fails :too_many_points(1000)
 }
 
 test "a ripple that's nearly lost in rounding can't be stretched to a fine tolerance" {
