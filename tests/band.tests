@@ -293,6 +293,10 @@ test "a band meets the tolerance that it offers, however faint its curve's rippl
   expect stay_near(expected, Band.weave(curve, frame, 1, tolerance).strands[0], 2 * tolerance)
 }
 
+test "outlines so small that their lengths underflow are refused" {
+  expect ring(2e-160, 4e-160) fails :impossible_shape
+}
+
 test "a band that can't be made is refused" {
   (curve, frame) = (pair(:inside(96), 36, 20.0).curve(), ring(10.0, 20.0))
   expect Band.weave(curve, frame, 0, 0.1) fails :too_few_copies(0)
