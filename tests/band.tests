@@ -297,6 +297,23 @@ test "outlines so small that their lengths underflow are refused" {
   expect ring(2e-160, 4e-160) fails :impossible_shape
 }
 
+fn strand_in_units(unit: F64) -> List<Point> {
+  frame = Frame.around(Outline.circle(2 * unit, 5), Outline.circle(4 * unit, 7))
+  Band.weave(pair(:inside(5), 2, 1.0).curve(), frame, 1, 0.01 * unit).strands[0].map(p => p / unit)
+}
+
+test "a band is the same in any unit of length that's accepted" {
+  expected = strand_in_units(1.0)
+  for exponent in -1074..=1023 {
+    strand = strand_in_units(1.0.ldexp(exponent)) catch _ {
+      expect exponent.abs() > 450
+      continue
+    }
+
+    expect strand.size == expected.size and stay_near(strand, expected, 1e-9)
+  }
+}
+
 test "a band that can't be made is refused" {
   (curve, frame) = (pair(:inside(96), 36, 20.0).curve(), ring(10.0, 20.0))
   expect Band.weave(curve, frame, 0, 0.1) fails :too_few_copies(0)
