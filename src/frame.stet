@@ -80,6 +80,9 @@ pub fn Frame.point_to_point(inner: Outline, outer: Outline) -> Frame fails Probl
 // Drops the rungs that are repeated, and spaces the rest by distance, so that loops are of one size
 // all the way round.
 fn Frame.of_rungs(given: [Rung], resolution: F64) -> Frame fails Problem {
+  // Lengths come from their squares, so in a smaller frame short steps would be measured as 0.
+  if resolution * resolution < F64.smallest_normal() { fail :impossible_shape }
+
   var rungs = List<Rung>(), length = 0.0, width = 0.0
   for i, rung in given {
     if rung.span().length() <= resolution { fail :outlines_not_nested }
