@@ -1,6 +1,6 @@
 // Any numbers at all are either refused or give a finite answer, and never a panic or a hang.
 
-import guilloche { Arm, Band, Curve, Frame, Gears, Outline, Point, Ratio, Stage, Track }
+import guilloche { Arm, Band, Curve, Frame, Gears, Outline, Point, Problem, Ratio, Stage, Track }
 import ./model { filled_in, pair, point, stay_between }
 
 fn is_drawable(polyline: [Point]) -> Bool {
@@ -64,6 +64,16 @@ test "outlines of any size, anywhere" (
 
   band = Band.weave(pair(:inside(5), 2, 1.0).curve(), frame, 1, frame.width)
   expect is_drawable(band.strands[0])
+}
+
+fn is_finite_or_refused(make: fn() -> List<Point> fails Problem) -> Bool {
+  points = make() catch _ { return true }
+  points.all(p => p.is_finite())
+}
+
+test "a fraction of 0/0 doesn't give a point that isn't a number" {
+  curve = pair(:inside(5), 2, 1.0).curve()
+  expect is_finite_or_refused(() => [curve.point_at(F64.nan())])
 }
 
 type Nudge = Int where -4 <= it <= 4
