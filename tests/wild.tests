@@ -76,6 +76,19 @@ test "a fraction of 0/0 doesn't give a point that isn't a number" {
   expect is_finite_or_refused(() => [curve.point_at(F64.nan())])
 }
 
+test "any numbers, for the calls that give points directly" (drawn: [F64; 2]) {
+  a = each(drawn[0], F64.max_value(), F64.infinity())
+  b = each(drawn[1], F64.max_value() / 2, F64.nan())
+  curve = pair(:inside(5), 2, 1.0).curve()
+  frame = Frame.around(Outline.circle(1.0, 5), Outline.circle(9.0, 7))
+  expect is_finite_or_refused(() => [curve.point_at(a)])
+  expect is_finite_or_refused(() => [frame.point_at(a, b)])
+  expect is_finite_or_refused(() => Outline.circle(a, 5).points)
+  expect is_finite_or_refused(() => Outline.ellipse(a, b, 5).points)
+  expect is_finite_or_refused(() => Outline.scalloped(a, b, 3, 2).points)
+  expect is_finite_or_refused(() => Outline.rectangle(a, a, b, 2).points)
+}
+
 type Nudge = Int where -4 <= it <= 4
 
 fn bent_square(half: Int, nudges: [(Nudge, Nudge); 4]) -> Outline {
