@@ -80,7 +80,8 @@ pub fn Curve.new(arms: [Arm]) -> Curve fails Problem {
 }
 
 // The point of the true curve after a fraction of its period.
-pub fn Curve.point_at(self, fraction: F64) -> Point {
+pub fn Curve.point_at(self, fraction: F64) -> Point fails Problem {
+  if not fraction.is_finite() { fail :not_finite }
   @center + @motion.position(fraction.floor_mod(1.0) * F64(@petals)) * @reach
 }
 

@@ -128,8 +128,10 @@ fn Frame.point_in_cell(self, place: Place) -> Point {
 
 // The point that's `along` laps round the frame, and `across` of the way from inner to outer.
 pub fn Frame.point_at(self, along: F64, across: F64) -> Point fails Problem {
-  if not (along.is_finite() and across.is_finite()) { fail :not_finite }
-  @point_in_cell(@locate(Spot { along: along.floor_mod(1.0), across }))
+  if not along.is_finite() { fail :not_finite }
+  point = @point_in_cell(@locate(Spot { along: along.floor_mod(1.0), across }))
+  if not point.is_finite() { fail :not_finite }
+  point
 }
 
 // Bends a path round the frame and closes it. The last spot has to be whole laps on from the first.

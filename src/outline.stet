@@ -21,9 +21,8 @@ pub fn Outline.ellipse(width: F64, height: F64, sides: Int = 360) -> Outline fai
 // the x axis, and a negative one a trough.
 pub fn Outline.scalloped(radius: F64, swing: F64, lobes: Int, sides_per_lobe: Int = 48) -> Outline
     fails Problem {
-  if not (is_length(radius - swing.abs()) and lobes >= 1 and sides_per_lobe >= 2) {
-    fail :impossible_shape
-  }
+  if not (is_length(radius - swing) and is_length(radius + swing)) { fail :impossible_shape }
+  if lobes < 1 or sides_per_lobe < 2 { fail :impossible_shape }
 
   sides = lobes.checked_mul(sides_per_lobe) else fail :too_many_points(Int.max_value())
   if sides < 3 { fail :impossible_shape }

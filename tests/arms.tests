@@ -49,6 +49,10 @@ test "arms that draw nothing, or aren't finite, are refused" {
   expect Curve([arm(1.0, 1, each(F64.nan(), F64.infinity()))]) fails :not_finite
 }
 
+test "there's no point at a fraction that isn't finite" {
+  expect Curve([arm(1.0, 1)]).point_at(each(F64.nan(), F64.infinity())) fails :not_finite
+}
+
 test "a symmetry that's too high for 64 bits is refused" {
   expect Curve([arm(1.0, Int.max_value() - 1), arm(1.0, -1)]).symmetry == :order(Int.max_value())
   expect Curve([arm(1.0, Int.max_value()), arm(1.0, each(-1, -2))]) fails :ratio_too_large
