@@ -151,6 +151,7 @@ fn Stretch.stays_in(self, lane: Lane, curve: Curve, from: Polar, to: Polar) -> B
     return true
   }
 
+  // allow(may-not-terminate): after some 35 thirds, a step moves the pen less than its noise.
   [(from, early), (early, late), (late, to)].all(((a, b)) => {
     max(a.radius, b.radius) <= 4 * curve.noise or @stays_in(lane, curve, a, b)
   })
