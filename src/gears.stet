@@ -118,7 +118,11 @@ pub spec fn Track.signed_teeth(self) -> Int {
 
 // The first arm is as long as it takes for the gears to touch, and the second reaches the pen hole.
 spec fn Stage.spans(self, to_center: Arm, to_hole: Arm, radius_per_tooth: F64) -> Bool {
-  teeth = (@track.signed_teeth() + @wheel).abs()
+  teeth = match @track {
+    :inside(ring) => ring - @wheel
+    :outside(gear) => gear + @wheel
+  }
+
   0 < teeth <= Int.max_value()
     and identical(to_center.length, F64(teeth) * radius_per_tooth)
     and identical(to_hole.length, @pen_offset)
