@@ -46,12 +46,18 @@ pub fn Ratio.plus(self, other: Ratio) -> Ratio fails Problem {
   claim if succeeds { result.is_sum_of(self, other) }
 
   // A sum is never refused if the schoolbook way of adding would fit.
-  spec cross = (@numerator * other.denominator).abs() + (other.numerator * @denominator).abs()
-  claim if max(cross, @denominator * other.denominator) <= Int.max_value() { succeeds }
+  spec left = @numerator * other.denominator
+  spec right = other.numerator * @denominator
+  spec top = max(max(left.abs(), right.abs()), (left + right).abs())
+  claim if max(top, @denominator * other.denominator) <= Int.max_value() { succeeds }
 
   denominator = common_multiple(@denominator, other.denominator)
-  sum = @numerator_over(denominator).checked_add(other.numerator_over(denominator))
-  Ratio(sum else fail :ratio_too_large, denominator)
+  ours = @numerator_over(denominator)
+  theirs = other.numerator_over(denominator)
+  proof adds_up(self, other, ours, theirs, denominator)
+  sum = Ratio(ours.checked_add(theirs) else fail :ratio_too_large, denominator)
+  proof are_equal(sum, ours + theirs, denominator, left + right, @denominator * other.denominator)
+  sum
 }
 
 pub fn Ratio.times(self, other: Ratio) -> Ratio fails Problem {
@@ -123,4 +129,30 @@ proof fn shrinks(a: Int, b: Int, above_a: Int, above_b: Int) {
 
   mul_monotonic(a.abs(), above_a.abs(), b.abs())
   mul_monotonic(b.abs(), above_b.abs(), above_a.abs())
+}
+
+// The sum over any common denominator is the schoolbook one, and over a smaller one it's no larger.
+proof fn adds_up(a: Ratio, b: Ratio, top_a: Int, top_b: Int, bottom: Int) {
+  require bottom > 0
+  require top_a * a.denominator == a.numerator * bottom
+  require top_b * b.denominator == b.numerator * bottom
+
+  spec schoolbook = a.numerator * b.denominator + b.numerator * a.denominator
+  claim (top_a + top_b) * (a.denominator * b.denominator) == schoolbook * bottom
+  claim if bottom <= a.denominator * b.denominator { (top_a + top_b).abs() <= schoolbook.abs() }
+
+  multiply_both_sides(top_a * a.denominator, a.numerator * bottom, b.denominator)
+  multiply_both_sides(top_b * b.denominator, b.numerator * bottom, a.denominator)
+  is_no_larger(top_a + top_b, bottom, schoolbook, a.denominator * b.denominator)
+}
+
+proof fn is_no_larger(top: Int, bottom: Int, other_top: Int, other_bottom: Int) {
+  require bottom > 0, top * other_bottom == other_top * bottom
+  claim if bottom <= other_bottom { top.abs() <= other_top.abs() }
+}
+
+proof fn are_equal(ratio: Ratio, top: Int, bottom: Int, other_top: Int, other_bottom: Int) {
+  require bottom > 0, top * other_bottom == other_top * bottom
+  require ratio.numerator * bottom == top * ratio.denominator
+  claim ratio.numerator * other_bottom == other_top * ratio.denominator
 }
