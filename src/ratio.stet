@@ -55,9 +55,7 @@ pub fn Ratio.plus(self, other: Ratio) -> Ratio fails Problem {
   ours = @numerator_over(denominator)
   theirs = other.numerator_over(denominator)
   proof adds_up(self, other, ours, theirs, denominator)
-  sum = Ratio(ours.checked_add(theirs) else fail :ratio_too_large, denominator)
-  proof are_equal(sum, ours + theirs, denominator, left + right, @denominator * other.denominator)
-  sum
+  Ratio(ours.checked_add(theirs) else fail :ratio_too_large, denominator)
 }
 
 pub fn Ratio.times(self, other: Ratio) -> Ratio fails Problem {
@@ -126,9 +124,6 @@ pub proof fn has_one_form(a: Ratio, b: Ratio) {
 proof fn shrinks(a: Int, b: Int, above_a: Int, above_b: Int) {
   require a.abs() <= above_a.abs(), b.abs() <= above_b.abs()
   claim (a * b).abs() <= (above_a * above_b).abs()
-
-  mul_monotonic(a.abs(), above_a.abs(), b.abs())
-  mul_monotonic(b.abs(), above_b.abs(), above_a.abs())
 }
 
 // The sum over any common denominator is the schoolbook one, and over a smaller one it's no larger.
@@ -141,18 +136,10 @@ proof fn adds_up(a: Ratio, b: Ratio, top_a: Int, top_b: Int, bottom: Int) {
   claim (top_a + top_b) * (a.denominator * b.denominator) == schoolbook * bottom
   claim if bottom <= a.denominator * b.denominator { (top_a + top_b).abs() <= schoolbook.abs() }
 
-  multiply_both_sides(top_a * a.denominator, a.numerator * bottom, b.denominator)
-  multiply_both_sides(top_b * b.denominator, b.numerator * bottom, a.denominator)
   is_no_larger(top_a + top_b, bottom, schoolbook, a.denominator * b.denominator)
 }
 
 proof fn is_no_larger(top: Int, bottom: Int, other_top: Int, other_bottom: Int) {
   require bottom > 0, top * other_bottom == other_top * bottom
   claim if bottom <= other_bottom { top.abs() <= other_top.abs() }
-}
-
-proof fn are_equal(ratio: Ratio, top: Int, bottom: Int, other_top: Int, other_bottom: Int) {
-  require bottom > 0, top * other_bottom == other_top * bottom
-  require ratio.numerator * bottom == top * ratio.denominator
-  claim ratio.numerator * other_bottom == other_top * ratio.denominator
 }

@@ -7,6 +7,8 @@ pub proof fn leaves_no_common_factor(a: Int, b: Int) {
 
   common = a.gcd(b)
   more = (a / common).gcd(b / common)
+
+  // Each number can be divided by common, and then by more.
   divides_in_two_steps(a, common, more)
   divides_in_two_steps(b, common, more)
 
