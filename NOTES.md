@@ -2,8 +2,9 @@
 
 ## Open questions about the spec
 - **How fast does a nested wheel go round?** Tooth counts fix how a wheel spins as it rolls, but not how fast it's pushed along. Each stage has `laps` for that, which is one lap of its track for each turn of the drive unless the caller says otherwise.
-- **Does a symmetry that reverses the pen count?** We say no. A figure of eight looks the same upside down, but only for particular lengths and angles, which aren't exact numbers. Its order is given as 1.
+- **Does a symmetry that reverses the pen count?** We say no. A figure of eight looks the same upside down, but only for particular lengths and angles, which aren't exact numbers. Its order is given as 1, so in a band of an even number of copies, half of them lie on the other half.
 - **What is a set of gears?** We take it to be rings and solid wheels, listed apart, since nothing can roll inside a solid wheel. Only pairs are suggested, and not nested trains.
+- **Should sizes be limited by default?** They aren't. Without `max_points`, a curve that takes billions of points stops the program for lack of memory, as does an outline of billions of sides. A default limit would make that a `Problem`, but would refuse some drawings that fit.
 
 ## What must always hold
 1. The closing period is exact: the pen is back at its start and about to repeat itself after that many turns, and no sooner.
@@ -15,16 +16,20 @@
 7. A band has as many copies as I asked for, each closed, and evenly shifted.
 
 ## Other rules
-- Arms of one speed count as one arm. If they cancel to within rounding, or have no length, they don't affect the period or the symmetry.
+- Arms of one speed count as one arm. If they cancel to within rounding, or have no length, they don't affect the period or the symmetry. An angle is taken as exact, so 180.1° cancels 0.1° but not 36000.1°, whose float is further off.
 - A pen that never moves is refused.
-- A pen that swings along one line, as on the rim of a wheel half its ring's size, is traced there and back, since that's one period.
+- A pen that swings along one line or arc, as on the rim of a wheel half its ring's size, is traced there and back, since that's one period.
 - A petal is one repeat of the symmetry, whether it looks like a loop, a point or a bump.
 - A wheel inside a ring needs fewer teeth than the ring. Nothing else is checked for collisions, and a pen may be beyond its wheel's rim.
 - A negative length or pen offset points the opposite way.
 - Speeds and periods whose exact arithmetic doesn't fit in 64 bits are refused, and never rounded.
-- A tolerance finer than rounding allows is refused, with the finest that would do.
+- A tolerance finer than rounding allows is refused, with the finest that would do. For a band, that depends on how far its curve is stretched, but not on where the curve is.
+- `max_points` also limits the samples that a band is made from. So one strand whose pen goes through its center can be refused though it would just have fitted.
 - If no pair of gears draws the petals, the list of suggestions is empty.
-- Outlines that touch or cross, each other or themselves, are refused. So are ones that would fold the band over.
+- Outlines that touch or cross, each other or themselves, are refused, and so are ones that would fold the band over. A gap that's within rounding counts as touching.
+- A frame smaller than about 1e-142 is refused, since its lengths would underflow.
+- Outlines that run opposite ways can be joined point to point. Their first points are joined, and the rest are counted the same way round.
+- `Frame.around` follows a ray at each corner of either outline. Between those, it joins points that are equally far along the two sides.
 - Petals and copies are spaced evenly by distance along the outlines, and not by angle.
 - A circle can't be woven, since its radius has no range to stretch across the band.
 - Where a curve goes through its own center, its strands run half a lap along the inner outline. Where it only touches the center and turns back, so do they.

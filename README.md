@@ -58,12 +58,12 @@ A few nested gears can take billions of turns to close, and nothing limits the p
 ## What's proved
 
 These hold whenever the call gives an answer. That good input gets one is only tested, except where it says so.
-- **Ratios** are in lowest terms, and their sums and products are exact. Neither is refused if the schoolbook arithmetic would fit in 64 bits.
-- **Gears.** For any number of stages, the arms' speeds are exactly those at which each wheel makes its `laps` and rolls without slipping, given the tooth counts. Their lengths are the distances between centers, and the pen offsets. Their starting angles are only tested.
+- **Ratios** are in lowest terms, and their sums and products are exact. Neither is refused if every number in the schoolbook arithmetic is within ±(2⁶³ − 1).
+- **Gears.** For any number of stages, the arms' speeds are exactly those at which each wheel makes its `laps` and rolls without slipping, given the tooth counts. Their lengths are the distances between centers, and the pen offsets. A wheel in a ring is smaller than the ring. Their starting angles are only tested.
 - **The period,** of arms or of gears. Each arm that has a length and a speed of its own makes whole turns in it, and there's no earlier time when they all have.
 - **The symmetry's order** is the largest n for which 1/n of the period turns every moving arm by the same angle. A curve is only called a circle if there's just one such arm.
 - Those two proofs stop at arms that share a speed. Whether they cancel is decided in floating point, and is only tested. It's still proved that every other arm makes whole turns and keeps the symmetry, and that the period is no longer than if nothing canceled.
-- **Suggestions** are exactly the pairs that the kit can build whose teeth first line up again after the petals asked for, with the fewest laps first. A kit is refused only if a gear has fewer than one tooth.
+- **Suggestions** are exactly the pairs that the kit can build whose teeth first line up again after the petals asked for, with the fewest laps first. That each is listed once is only tested. A kit is refused only if a gear has fewer than one tooth.
 - **A suggestion's curve** has those petals as its symmetry, and those laps as its period, for any pen offset and `radius_per_tooth` but 0.
 - **A traced polyline,** and each strand of a band, ends on its first point. Neither a polyline nor a band exceeds `max_points`, and a band has as many strands as were asked for.
 
@@ -76,5 +76,5 @@ All the floating-point geometry is tested against plain models, on generated and
 - A curve is drawn once, and its polyline and the true curve are within the tolerance of each other. Each segment is checked against a bound on its error as it's made, and that bound is tested too.
 - Outlines have their shapes, and a frame is spaced by distance. Outlines that touch, cross or fold are refused.
 - A band's copies are evenly shifted, drawn once, reach both outlines and stay between them, segments as well as points.
-- A band's tolerance is an aim. Each strand is tested to be within twice its value of the true fitted curve, and that curve of it. A run along the inner outline, where the pen goes through its center, is tested for its length.
+- A band's tolerance is an aim. Each strand is tested to be within twice its value of the true fitted curve, and that curve of it. Strands are also tested to reach the tips of hairpins, and to follow a pen that grazes its center. A run along the inner outline, where the pen goes through its center, is tested for its length.
 - Tracing and weaving come to an end, and don't panic. Some indexes and sums are checked at run time.
