@@ -1,6 +1,5 @@
 // A curve unrolled about its center, so that its angle runs along a band and its radius across.
 
-import arrays
 import math { tau }
 
 import ./curve { Curve }
@@ -133,8 +132,7 @@ data Lane { start: Polar, chord: Point, margin: F64 }
 
 // Tests the cubic through four evenly timed points, and not just the points, since the tip of a
 // hairpin can lie between them. A cubic strays at most 3/4 as far as its Bézier control points.
-fn Lane.holds(self, points: [Point; 4]) -> Bool {
-  [a, b, c, d] = points
+fn Lane.holds(self, a: Point, b: Point, c: Point, d: Point) -> Bool {
   controls = [b * 18.0 - a * 5.0 - c * 9.0 + d * 2.0, c * 18.0 - d * 5.0 - b * 9.0 + a * 2.0]
   controls.all(control => 0.75 * distance_to_chord(control / 6.0, @chord) <= @margin)
 }
@@ -143,9 +141,9 @@ fn Lane.holds(self, points: [Point; 4]) -> Bool {
 // speak for a step that surely keeps clear of it, and any other is probed more closely.
 fn Stretch.stays_in(self, lane: Lane, curve: Curve, from: Polar, to: Polar) -> Bool {
   [early, late] = probes(curve, from, to)
-  if not lane.holds(arrays.map([from, early, late, to], at => @offset(lane.start, at))) {
-    return false
-  }
+  (first, second) = (@offset(lane.start, from), @offset(lane.start, early))
+  (third, fourth) = (@offset(lane.start, late), @offset(lane.start, to))
+  if not lane.holds(first, second, third, fourth) { return false }
 
   if curve.motion.max_wander(from.sample(), to.sample()) <= min(from.radius, to.radius) / 2 {
     return true
