@@ -1,9 +1,6 @@
 # Notes
 
 ## Open questions about the spec
-- **How fast does a nested wheel go round?** Tooth counts fix how a wheel spins as it rolls, but not how fast it's pushed along. Each stage has `laps` for that, which is one lap of its track for each turn of the drive unless the caller says otherwise.
-- **Does a symmetry that reverses the pen count?** We say no. A figure of eight looks the same upside down, but only for particular lengths and angles, which aren't exact numbers. Its order is given as 1, so in a band of an even number of copies, half of them lie on the other half.
-- **What is a set of gears?** We take it to be rings and solid wheels, listed apart, since nothing can roll inside a solid wheel. Only pairs are suggested, and not nested trains.
 - **Should sizes be limited by default?** They aren't. Without `max_points`, a curve that takes billions of points stops the program for lack of memory, as does an outline of billions of sides. A default limit would make that a `Problem`, but would refuse some drawings that fit.
 
 ## What must always hold
@@ -16,6 +13,9 @@
 7. A band has as many copies as I asked for, each closed, and evenly shifted.
 
 ## Other rules
+- A stage's `laps` says how fast its wheel goes round, since tooth counts only fix how it spins as it rolls. By default, that's one lap of its track for each turn of the drive.
+- A symmetry that reverses the pen doesn't count. So a figure of eight has order 1, and in a band of an even number of its copies, half of them lie on the other half.
+- A kit lists its rings and its solid wheels apart, since nothing can roll inside a solid wheel. Only pairs are suggested, and not nested trains.
 - Arms of one speed count as one arm. If they cancel to within rounding, or have no length, they don't affect the period or the symmetry. An angle is taken as exact, so 180.1° cancels 0.1° but not 36000.1°, whose float is further off.
 - A pen that never moves is refused.
 - A pen that swings along one line or arc, as on the rim of a wheel half its ring's size, is traced there and back, since that's one period.
