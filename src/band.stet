@@ -45,3 +45,9 @@ pub fn Band.weave(
 
   Band { strands }
 }
+
+pub proof fn weave_is_limited_by_default(curve: Curve, frame: Frame, copies: Int, tolerance: F64) {
+  claim if Band.weave(curve, frame, copies, tolerance) returns band {
+    band.strands.sum(strand => strand.size) <= 10_000_000
+  }
+}

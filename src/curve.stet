@@ -111,6 +111,10 @@ pub fn Curve.trace(self, tolerance: F64, max_points: Int = Int.max_value()) -> L
   points
 }
 
+pub proof fn trace_is_limited_by_default(curve: Curve, tolerance: F64) {
+  claim if curve.trace(tolerance) returns points { points.size <= 10_000_000 }
+}
+
 // Arms of one speed act as a single arm. One that comes to nothing is left out, since its speed
 // would lengthen the period, and the pen would go over the curve again.
 fn tips_by_speed(arms: [Arm]) -> Map<Ratio, Point> {

@@ -7,10 +7,14 @@ import ./problem { Problem }
 pub data Outline { points: List<Point> }
 
 pub fn Outline.circle(radius: F64, sides: Int = 360) -> Outline fails Problem {
+  claim if succeeds { result.points.size == sides <= 10_000_000 }
+
   Outline.ellipse(2 * radius, 2 * radius, sides)
 }
 
 pub fn Outline.ellipse(width: F64, height: F64, sides: Int = 360) -> Outline fails Problem {
+  claim if succeeds { result.points.size == sides <= 10_000_000 }
+
   if not (is_length(width) and is_length(height) and sides >= 3) { fail :impossible_shape }
 
   radii = Point { x: width / 2, y: height / 2 }
@@ -21,6 +25,8 @@ pub fn Outline.ellipse(width: F64, height: F64, sides: Int = 360) -> Outline fai
 // the x axis, and a negative one a trough.
 pub fn Outline.scalloped(radius: F64, swing: F64, lobes: Int, sides_per_lobe: Int = 48) -> Outline
     fails Problem {
+  claim if succeeds { result.points.size == lobes * sides_per_lobe <= 10_000_000 }
+
   if not (is_length(radius - swing) and is_length(radius + swing)) { fail :impossible_shape }
   if lobes < 1 or sides_per_lobe < 2 { fail :impossible_shape }
 
@@ -40,6 +46,10 @@ pub fn Outline.rectangle(
   corner_radius: F64 = 0.0,
   sides_per_corner: Int = 32,
 ) -> Outline fails Problem {
+  claim if succeeds {
+    result.points.size == 4 * (sides_per_corner + 1) <= 10_000_000
+  }
+
   corners_fit = 0.0 <= 2 * corner_radius <= min(width, height) and sides_per_corner >= 1
   if not (is_length(width) and is_length(height) and corners_fit) { fail :impossible_shape }
 
