@@ -1,7 +1,7 @@
 # Notes
 
 ## Open questions about the spec
-- **Should sizes be limited by default?** They aren't. Without `max_points`, a curve that takes billions of points stops the program for lack of memory, as does an outline of billions of sides. A default limit would make that a `Problem`, but would refuse some drawings that fit.
+None.
 
 ## What must always hold
 1. The closing period is exact: the pen is back at its start and about to repeat itself after that many turns, and no sooner.
@@ -11,6 +11,7 @@
 5. Suggested gears are ones that I own, and they draw the petals that I asked for. No pair that would is left out.
 6. A band stays between its outlines.
 7. A band has as many copies as I asked for, each closed, and evenly shifted.
+8. Unless I ask for more, no call makes more than 10,000,000 points. It refuses with a `Problem`, and my program goes on.
 
 ## Other rules
 - A stage's `laps` says how fast its wheel goes round, since tooth counts only fix how it spins as it rolls. By default, that's one lap of its track for each turn of the drive.
@@ -24,7 +25,7 @@
 - A negative length or pen offset points the opposite way.
 - Speeds and periods whose exact arithmetic doesn't fit in 64 bits are refused, and never rounded.
 - A tolerance finer than rounding allows is refused, with the finest that would do. For a band, that depends on how far its curve is stretched, but not on where the curve is.
-- `max_points` also limits the samples that a band is made from. So one strand whose pen goes through its center can be refused though it would just have fitted.
+- `max_points`, or its default, also limits the samples that a band is made from. So one strand whose pen goes through its center can be refused though it would just have fitted.
 - If no pair of gears draws the petals, the list of suggestions is empty.
 - Outlines that touch or cross, each other or themselves, are refused, and so are ones that would fold the band over. A gap that's within rounding counts as touching.
 - A frame smaller than about 1e-142 is refused, since its lengths would underflow.

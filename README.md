@@ -53,7 +53,12 @@ demo/main.stet draws a whole certificate: `stet run demo/main.stet > certificate
 
 Lengths are in any one unit. Angles are in degrees, from the x axis toward the y axis. Bad input fails with a `Problem`, which prints as a sentence.
 
-A few nested gears can take billions of turns to close, and nothing limits the points unless you pass `max_points`. A point takes 16 bytes, and a few million take a second or two.
+## Limits
+
+A few nested gears can take billions of turns to close, so sizes are limited. A point takes 16 bytes, and a few million take a second or two.
+- `curve.trace` and `Band.weave` fail with `too_many_points` rather than make more than `max_points`. That's 10,000,000 unless you pass another number, smaller or larger. A band's strands count together.
+- `Outline.circle`, `.ellipse`, `.scalloped` and `.rectangle` fail at once with `outline_too_large` rather than make more than 10,000,000 points. An outline of your own points has no limit, and a frame takes outlines of any size.
+- A curve that's too long to trace still gives its period, symmetry and `point_at`.
 
 ## What's proved
 
@@ -66,6 +71,7 @@ These hold whenever the call gives an answer. That good input gets one is only t
 - **Suggestions** are exactly the pairs that the kit can build whose teeth first line up again after the petals asked for, with the fewest laps first. That each is listed once is only tested. A kit is refused only if a gear has fewer than one tooth.
 - **A suggestion's curve** has those petals as its symmetry, and those laps as its period, for any pen offset and `radius_per_tooth` but 0.
 - **A traced polyline,** and each strand of a band, ends on its first point. Neither a polyline nor a band exceeds `max_points`, and a band has as many strands as were asked for.
+- **Sizes.** Without `max_points`, neither a polyline nor a band has more than 10,000,000 points. Nor has a circle, an ellipse, a scalloped outline or a rectangle, each of which has just the number of points that its sides call for. The memory that's used on the way isn't proved.
 
 The proofs are about speeds, periods and counts. None says where a point is.
 

@@ -2,7 +2,7 @@
 
 import ./curve { Curve }
 import ./frame { Frame }
-import ./plane { Point }
+import ./plane { Point, point_limit }
 import ./problem { Problem }
 import ./wave { Wave, finest_tolerance }
 
@@ -19,7 +19,7 @@ pub fn Band.weave(
   frame: Frame,
   copies: Int,
   tolerance: F64,
-  max_points: Int = Int.max_value(),
+  max_points: Int = point_limit,
 ) -> Band fails Problem {
   claim if succeeds { result.strands.size == copies }
   claim if succeeds {

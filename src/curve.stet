@@ -7,7 +7,7 @@ import ./closure {
   Closure, alike_in_cycles, keep_in_step, makes_whole_turns, never_closes_sooner, turn_alike,
 }
 import ./motion { Motion, Rotor }
-import ./plane { Point, direction, origin }
+import ./plane { Point, direction, origin, point_limit }
 import ./problem { Problem }
 import ./ratio { Ratio }
 
@@ -88,8 +88,8 @@ pub fn Curve.point_at(self, fraction: F64) -> Point fails Problem {
 // Traces one period as a polyline that's within `tolerance` of the curve, and ends on its first
 // point. One petal is sampled and the rest are copies, so the polyline has the curve's symmetry.
 //
-// A few nested gears can take billions of turns to close, so set max_points if others choose them.
-pub fn Curve.trace(self, tolerance: F64, max_points: Int = Int.max_value()) -> List<Point>
+// A few nested gears can take billions of turns to close, so a larger max_points may fill memory.
+pub fn Curve.trace(self, tolerance: F64, max_points: Int = point_limit) -> List<Point>
     fails Problem {
   claim if succeeds { plane.is_closed(result) and result.size <= max_points }
 

@@ -1,6 +1,6 @@
 // The edges of a band, and the usual shapes for them. Each shape is centered on the origin.
 
-import ./plane { Point, direction }
+import ./plane { Point, direction, point_limit }
 import ./problem { Problem }
 
 // A polygon. It may run either way round, and may repeat its first point, as a traced curve does.
@@ -16,6 +16,7 @@ pub fn Outline.ellipse(width: F64, height: F64, sides: Int = 360) -> Outline fai
   claim if succeeds { result.points.size == sides <= 10_000_000 }
 
   if not (is_length(width) and is_length(height) and sides >= 3) { fail :impossible_shape }
+  if sides > point_limit { fail :outline_too_large(point_limit) }
 
   radii = Point { x: width / 2, y: height / 2 }
   Outline { points: List.filled_by(sides, i => direction(F64(i) / F64(sides)) * radii) }
@@ -30,7 +31,8 @@ pub fn Outline.scalloped(radius: F64, swing: F64, lobes: Int, sides_per_lobe: In
   if not (is_length(radius - swing) and is_length(radius + swing)) { fail :impossible_shape }
   if lobes < 1 or sides_per_lobe < 2 { fail :impossible_shape }
 
-  sides = lobes.checked_mul(sides_per_lobe) else fail :too_many_points(Int.max_value())
+  sides = lobes.checked_mul(sides_per_lobe) else fail :outline_too_large(point_limit)
+  if sides > point_limit { fail :outline_too_large(point_limit) }
   if sides < 3 { fail :impossible_shape }
   points = List.filled_by(sides, i => {
     direction(F64(i) / F64(sides)) * (radius + swing * direction(F64(i) / F64(sides_per_lobe)).x)
@@ -52,6 +54,7 @@ pub fn Outline.rectangle(
 
   corners_fit = 0.0 <= 2 * corner_radius <= min(width, height) and sides_per_corner >= 1
   if not (is_length(width) and is_length(height) and corners_fit) { fail :impossible_shape }
+  if sides_per_corner > point_limit / 4 - 1 { fail :outline_too_large(point_limit) }
 
   (x, y) = (width / 2 - corner_radius, height / 2 - corner_radius)
   var points = List<Point>()

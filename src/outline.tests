@@ -45,6 +45,20 @@ test "shapes that can't exist are refused" {
   expect Outline.scalloped(5.0, -5.0, 6) fails :impossible_shape
   expect Outline.scalloped(5.0, 1.0, 0) fails :impossible_shape
   expect Outline.scalloped(5.0, 1.0, 1, sides_per_lobe: 2) fails :impossible_shape
-  expect Outline.scalloped(5.0, 1.0, Int.max_value()) fails :too_many_points(_)
   expect Outline.rectangle(10.0, 6.0, each(3.1, -1.0)) fails :impossible_shape
+}
+
+test "a shape of more than 10,000,000 points is refused" {
+  most = Int.max_value()
+  (sides, lobes, per_corner) = each((10_000_001, 208_334, 2_500_000), (most, most, most))
+  expect Outline.circle(10.0, sides) fails :outline_too_large(10_000_000)
+  expect Outline.ellipse(10.0, 4.0, sides) fails :outline_too_large(10_000_000)
+  expect Outline.scalloped(45.0, 3.0, each(lobes, 1_000_000)) fails :outline_too_large(10_000_000)
+  expect Outline.scalloped(45.0, 3.0, 1, sides) fails :outline_too_large(10_000_000)
+  expect Outline.rectangle(40.0, 20.0, 5.0, per_corner) fails :outline_too_large(10_000_000)
+}
+
+test "the refusal gives the limit, and not max_points, which a shape doesn't take" {
+  said = "{Outline.circle(10.0, 10_000_001).points.size} points" catch problem { "{problem}" }
+  expect said == "the outline would take more points than the limit of 10000000"
 }

@@ -7,6 +7,9 @@ pub type Point = Vec2<F64>
 
 pub const origin = Point { x: 0.0, y: 0.0 }
 
+// The most points that a call makes, unless its caller asks for more.
+pub const point_limit = 10_000_000
+
 // The unit vector at an angle that's given in whole turns.
 pub fn direction(turns: F64) -> Point {
   radians = tau * (turns - turns.round())  // The sine of a huge angle would be NaN.

@@ -18,6 +18,7 @@ pub type Problem =
   | curve_is_a_circle
   | too_few_copies(Int)
   | crosses_itself_near(Point)
+  | outline_too_large(Int)
 
 pub Problem is Shown {
   fn text(self) -> Text {
@@ -41,6 +42,7 @@ pub Problem is Shown {
       :curve_is_a_circle => "a circle has no rise and fall to stretch across a band"
       :too_few_copies(copies) => "a band can't have {copies} copies"
       :crosses_itself_near(p) => "an outline crosses or touches itself near ({p.x}, {p.y})"
+      :outline_too_large(limit) => "the outline would take more points than the limit of {limit}"
     }
   }
 }

@@ -1,19 +1,42 @@
 // Runs drawings on either side of the limit of 10,000,000 points.
 
-import guilloche { Gears, Problem, Stage }
+import guilloche { Band, Frame, Gears, Outline, Problem, Stage }
 
-fn is_refused(count_points: fn() -> Int fails Problem) -> Bool {
-  _ = count_points() catch problem { return problem == :too_many_points(10_000_000) }
-  false
+fn refuses(what: Str, count_points: fn() -> Int fails Problem) {
+  count = count_points() catch :too_many_points(10_000_000) { return }
+  panic("{what} gave {count} points")
 }
+
+fn gives(what: Str, count: Int, expected: Int) {
+  if count != expected { panic("{what} gave {count} points, and not {expected}") }
+}
+
+fn points_in(band: Band) -> Int { band.strands.sum(strand => strand.size) }
 
 fn main() {
   stages: List<Stage> = [
     Stage { track: :inside(150), wheel: 97, pen_offset: 10.0 },
     Stage { track: :inside(80), wheel: 53, pen_offset: 5.0 },
     Stage { track: :inside(45), wheel: 31, pen_offset: 20.0 },
+    Stage { track: :inside(96), wheel: 61, pen_offset: 5.0 },
   ]
 
-  three = Gears { stages }.curve()
-  if not is_refused(() => three.trace(0.05).size) { panic("three gears passed the limit") }
+  (three, four) = (Gears { stages: stages[..3] }.curve(), Gears { stages }.curve())
+  refuses("three gears", () => three.trace(0.05).size)
+  refuses("four gears", () => four.trace(0.01).size)
+  gives("a loose tolerance", three.trace(1.0).size, 3_001_422)
+  gives("a larger max_points", three.trace(0.05, max_points: 20_000_000).size, 10_429_551)
+
+  simple = Gears { stages: [Stage { track: :inside(96), wheel: 36, pen_offset: 20.0 }] }.curve()
+  frame = Frame.around(Outline.circle(20.0), Outline.circle(30.0))
+  refuses("a billion copies", () => points_in(Band.weave(simple, frame, 1_000_000_000, 0.01)))
+  refuses("a band of four gears", () => points_in(Band.weave(four, frame, 1, 0.01)))
+  woven = points_in(Band.weave(simple, frame, 8000, 0.01, max_points: 20_000_000))
+  if woven <= 10_000_000 {
+    panic("a band with a larger max_points gave only {woven} points")
+  }
+
+  gives("a circle", Outline.circle(10.0, 10_000_000).points.size, 10_000_000)
+  gives("a scalloped outline", Outline.scalloped(45.0, 3.0, 1_000_000, 10).points.size, 10_000_000)
+  gives("a rectangle", Outline.rectangle(40.0, 20.0, 5.0, 2_499_999).points.size, 10_000_000)
 }

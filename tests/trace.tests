@@ -1,6 +1,6 @@
 import math { tau }
 
-import guilloche { Arm, Curve, Ratio }
+import guilloche { Arm, Curve, Gears, Ratio, Stage }
 import ./model {
   SmallArm, arm, arms_of, as_float, distance, filled_in, pair, pen_at, point, segment_lengths,
   stay_near, turned,
@@ -122,4 +122,19 @@ test "max_points also stops an arm that's absurdly fast" {
   ])
 
   expect curve.trace(0.12500000000005, max_points: 2000) fails :too_many_points(2000)
+}
+
+// test/limits.stet tries to trace it.
+test "a curve that's too long to trace still has its period, symmetry and points" {
+  stages: List<Stage> = [
+    Stage { track: :inside(150), wheel: 97, pen_offset: 10.0 },
+    Stage { track: :inside(80), wheel: 53, pen_offset: 5.0 },
+    Stage { track: :inside(45), wheel: 31, pen_offset: 20.0 },
+    Stage { track: :inside(96), wheel: 61, pen_offset: 5.0 },
+  ]
+
+  gears = Gears { stages }
+  curve = gears.curve()
+  expect curve.period == Ratio(9_721_631) and curve.symmetry == :order(1)
+  expect distance(curve.point_at(0.25), pen_at(gears.arms(), 9_721_631.0 / 4)) < 1e-5
 }
