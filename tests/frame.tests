@@ -76,6 +76,18 @@ fn respelled(outline: Outline, is_backward: Bool, ending: Ending) -> Outline {
   Outline { points }
 }
 
+fn square(half: Int) -> Outline {
+  polygon([(half, half), (-half, half), (-half, -half), (half, -half)])
+}
+
+test "a closed square is joined to a plain one" {
+  endings: (Ending, Ending) = each((:closed, :open), (:open, :closed))
+  inner = respelled(square(5), each(false, true), endings.0)
+  outer = respelled(square(8), each(false, true), endings.1)
+  frame = Frame.point_to_point(inner, outer)
+  expect frame.length == 52.0 and frame.point_at(0.25, 0.5) == point(-6.5, 6.5)
+}
+
 test "a frame is the same whichever way its outlines run, and whether or not they're closed" (
   inside: [Radius; 8],
   outside: [Radius; 8],
