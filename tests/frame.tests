@@ -92,15 +92,15 @@ test "a frame is the same whichever way its outlines run, and whether or not the
   inside: [Radius; 8],
   outside: [Radius; 8],
   are_backward: [Bool; 2],
-  ending: Ending,
+  endings: [Ending; 2],
 ) {
   (inner, outer) = each(
     (jagged(inside, 0.0, 0.1), jagged(outside, 40.0, 0.1)),
     (Outline.rectangle(50.0, 20.0, 0.0, 2), Outline.rectangle(60.0, 30.0, 5.0, 2)),
   )
 
-  hole = respelled(inner, are_backward[0], ending)
-  rim = respelled(outer, are_backward[1], ending)
+  hole = respelled(inner, are_backward[0], endings[0])
+  rim = respelled(outer, are_backward[1], endings[1])
   for (frame, model) in [
     (Frame.point_to_point(hole, rim), ladder.point_to_point(inner, outer)),
     (Frame.around(hole, rim), ladder.by_rays(inner, outer)),
@@ -110,6 +110,77 @@ test "a frame is the same whichever way its outlines run, and whether or not the
       expect distance(frame.point_at(along, 0.3), model.point_at(along, 0.3)) < 1e-9
     }
   }
+}
+
+fn are_the_same(a: Frame, b: Frame) -> Bool {
+  alongs = List.filled_by(17, i => F64(i) / 17)
+  (a.length, a.width) == (b.length, b.width)
+    and alongs.all(along => a.point_at(along, 0.3) == b.point_at(along, 0.3))
+}
+
+// Its round end brings its last point onto its first.
+fn racetrack(radius: F64) -> Outline { Outline.rectangle(20.0 + 2 * radius, 2 * radius, radius) }
+
+test "repeating either outline's first point doesn't change a frame by a bit" (
+  inside: [Radius; 8],
+  outside: [Radius; 8],
+  are_backward: [Bool; 2],
+) {
+  (hole, rim) = each(
+    (jagged(inside, 0.0, 0.1), jagged(outside, 40.0, 0.1)),
+    (Outline.rectangle(40.0, 20.0), Outline.rectangle(60.0, 40.0)),
+    (Outline.rectangle(40.0, 20.0), Outline.rectangle(60.0, 40.0, 10.0)),
+    (racetrack(10.0), Outline.rectangle(60.0, 40.0, 10.0)),
+    (Outline.rectangle(30.0, 12.0, 5.0), racetrack(20.0)),
+    (racetrack(10.0), racetrack(20.0)),
+  )
+
+  (inner, outer) = (respelled(hole, are_backward[0], :open), respelled(rim, are_backward[1], :open))
+  (joined, by_rays) = (Frame.point_to_point(inner, outer), Frame.around(inner, outer))
+  for a in [inner, respelled(inner, false, :closed)] {
+    for b in [outer, respelled(outer, false, :closed)] {
+      expect are_the_same(Frame.point_to_point(a, b), joined)
+      expect are_the_same(Frame.around(a, b), by_rays)
+    }
+  }
+}
+
+test "where the counts are equal, a last point that lies on the first keeps its partner" {
+  (inner, outer) = (Outline.rectangle(40.0, 20.0, 10.0), Outline.rectangle(60.0, 40.0, 10.0))
+  (frame, model) = (Frame.point_to_point(inner, outer), ladder.point_to_point(inner, outer))
+  expect frame.length.is_near(model.length(), 1e-9)
+  for i in 0..99 {
+    expect distance(frame.point_at(F64(i) / 99, 0.3), model.point_at(F64(i) / 99, 0.3)) < 1e-9
+  }
+}
+
+test "counts may differ by one closing point, and any others are refused as they were written" {
+  var inner = Outline.circle(1.0, each(4..=7)), outer = Outline.circle(20.0, each(4..=7))
+  repeats = (each(0..=2), each(0..=2))
+  inner.points.grow_by(repeats.0, inner.points[0])
+  outer.points.grow_by(repeats.1, outer.points[0])
+  (m, n) = (inner.points.size, outer.points.size)
+  var refused: (Int, Int)? = none
+  _ = Frame.point_to_point(inner, outer) catch problem {
+    if problem is :point_counts_differ(a, b) { refused = (a, b) }
+  }
+
+  match_up = m == n or (m == n + 1 and repeats.0 > 0) or (n == m + 1 and repeats.1 > 0)
+  expect refused == if match_up { none } else { (m, n) }
+}
+
+test "a closed square isn't joined to a hexagon" {
+  inner = respelled(square(5), false, :closed)
+  expect Frame.point_to_point(inner, Outline.circle(20.0, 6)) fails :point_counts_differ(5, 6)
+}
+
+test "an outline that's no shape is refused as such, whatever the counts" {
+  flat = each(polygon([]), polygon([(1, 1)]), polygon([(1, 1); 5]), polygon([(1, 1), (2, 2)]))
+  expect Frame.point_to_point(flat, each(square(8), flat)) fails :impossible_shape
+  expect Frame.point_to_point(square(5), flat) fails :impossible_shape
+
+  wild = Outline { points: square(8).points + [point(each(F64.nan(), F64.infinity()), 8.0)] }
+  expect Frame.point_to_point(square(5), wild) fails :not_finite
 }
 
 test "a shape with no center can only be joined point to point" {
