@@ -12,6 +12,7 @@ None.
 6. A band stays between its outlines.
 7. A band has as many copies as I asked for, each closed, and evenly shifted.
 8. Unless I ask for more, no call makes more than 10,000,000 points. It refuses with a `Problem`, and my program goes on.
+9. Repeating an outline's first point at its end never changes a frame.
 
 ## Other rules
 - A stage's `laps` says how fast its wheel goes round, since tooth counts only fix how it spins as it rolls. By default, that's one lap of its track for each turn of the drive.

@@ -47,7 +47,7 @@ demo/main.stet draws a whole certificate: `stet run demo/main.stet > certificate
 | `kit.suggest(petals)` | Each pair of gears that draws them, fewest laps first. `pairing.gears(pen_offset)` sets one up. |
 | `Outline.circle`, `.ellipse`, `.scalloped`, `.rectangle`, `Outline { points }` | An edge for a band. |
 | `Frame.around(inner, outer, center)` | The space between outlines, crossed by rays from a center. Use it for rosettes and dials. |
-| `Frame.point_to_point(inner, outer)` | The same, crossed from each inner point to the same-numbered outer one. Use it for borders, such as two rectangles. |
+| `Frame.point_to_point(inner, outer)` | The same, crossed from each inner point to the same-numbered outer one. Use it for borders, such as two rectangles. They need equally many points, except that one may have a single extra point at its end that repeats its first. |
 | `frame.point_at(along, across)` | A point in that space, by fractions of its length and width. |
 | `Band.weave(curve, frame, copies, tolerance)` | Evenly shifted copies. The curve's angle runs along the frame, and its radius is stretched across it. |
 
@@ -80,7 +80,7 @@ The proofs are about speeds, periods and counts. None says where a point is.
 All the floating-point geometry is tested against plain models, on generated and hand-picked input.
 - The pen is where rolling wheels would put it. Its path repeats after the period and no sooner, and has the symmetry that's reported.
 - A curve is drawn once, and its polyline and the true curve are within the tolerance of each other. Each segment is checked against a bound on its error as it's made, and that bound is tested too.
-- Outlines have their shapes, and a frame is spaced by distance. Outlines that touch, cross or fold are refused.
+- Outlines have their shapes, and a frame is spaced by distance. Outlines that touch, cross or fold are refused. Closing either outline, or both, leaves a frame as it was.
 - A band's copies are evenly shifted, drawn once, reach both outlines and stay between them, segments as well as points.
 - A band's tolerance is an aim. Each strand is tested to be within twice its value of the true fitted curve, and that curve of it. Strands are also tested to reach the tips of hairpins, and to follow a pen that grazes its center. A run along the inner outline, where the pen goes through its center, is tested for its length.
 - Tracing and weaving come to an end, and don't panic. Some indexes and sums are checked at run time.

@@ -51,18 +51,21 @@ pub fn Frame.around(inner: Outline, outer: Outline, center: Point = origin) -> F
 // Joins each point of the inner outline to the same-numbered point of the outer. This suits
 // borders, whose loops rays would slant, and shapes that have no center.
 pub fn Frame.point_to_point(inner: Outline, outer: Outline) -> Frame fails Problem {
-  // Turning one outline round would move its closing point up to second, and put the two out of
-  // step.
-  (inside, outside) = if inner.repeats_start() and outer.repeats_start() {
-    (inner.without_last().forward(), outer.without_last().forward())
-  } else {
-    (inner.forward(), outer.forward())
+  // One outline may have an extra point, so long as it repeats the first.
+  (inner_size, outer_size) = (inner.points.size, outer.points.size)
+  (pairs, open_pairs) = (min(inner_size, outer_size), max(inner.open_size(), outer.open_size()))
+  if (inner_size - outer_size).abs() > 1 or open_pairs > pairs {
+    _ = (inner.forward(), outer.forward())  // An outline that's no shape is refused as such.
+    fail :point_counts_differ(inner_size, outer_size)
   }
 
-  if inside.size != outside.size {
-    fail :point_counts_differ(inner.points.size, outer.points.size)
-  }
+  // A last pair that repeats the first is left out. Turning one outline round would move its
+  // closing point up to second, and put the two out of step.
+  Frame.of_first_pairs(inner, outer, max(open_pairs, pairs - 1))
+}
 
+fn Frame.of_first_pairs(inner: Outline, outer: Outline, count: Int) -> Frame fails Problem {
+  (inside, outside) = (inner.cut_to(count).forward(), outer.cut_to(count).forward())
   crossing = polygon.self_crossing(inside) else polygon.self_crossing(outside)
   if crossing is some(corner) { fail :crosses_itself_near(corner) }
 

@@ -73,15 +73,15 @@ pub fn Outline.rectangle(
   Outline { points }
 }
 
-// Whether it ends on its first point, give or take rounding.
-internal fn Outline.repeats_start(self) -> Bool {
-  [first, .., last] = @points else return false
-  (last - first).length() < plane.resolution(@points)
+// Its number of points, without those at its end that repeat the first, give or take rounding.
+internal fn Outline.open_size(self) -> Int {
+  near = plane.resolution(@points)
+  var size = @points.size
+  while size > 1 and (@points[size - 1] - @points[0]).length() < near { size -= 1 }
+  size
 }
 
-internal fn Outline.without_last(self) -> Outline {
-  Outline { points: @points[..@points.size - 1] }
-}
+internal fn Outline.cut_to(self, size: Int) -> Outline { Outline { points: @points[..size] } }
 
 // The same points from the same start, running the way that angles grow.
 internal fn Outline.forward(self) -> List<Point> fails Problem {
