@@ -145,6 +145,12 @@ test "repeating either outline's first point doesn't change a frame by a bit" (
   }
 }
 
+test "closed squares that run opposite ways are still joined if both are closed again" {
+  (inner, outer) = (respelled(square(5), true, :closed), respelled(square(8), false, :closed))
+  frame = Frame.point_to_point(respelled(inner, false, :closed), respelled(outer, false, :closed))
+  expect are_the_same(frame, Frame.point_to_point(square(5), square(8)))
+}
+
 test "where the counts are equal, a last point that lies on the first keeps its partner" {
   (inner, outer) = (Outline.rectangle(40.0, 20.0, 10.0), Outline.rectangle(60.0, 40.0, 10.0))
   (frame, model) = (Frame.point_to_point(inner, outer), ladder.point_to_point(inner, outer))
