@@ -151,6 +151,37 @@ test "closed squares that run opposite ways are still joined if both are closed 
   expect are_the_same(frame, Frame.point_to_point(square(5), square(8)))
 }
 
+type Repeats = Int where 1 <= it <= 9
+
+test "outlines that can be joined still can, however often both repeat their first points" (
+  inside: [Radius; 5],
+  outside: [Radius; 5],
+  are_backward: [Bool; 2],
+  repeats: Repeats,
+) {
+  var inner = respelled(jagged(inside, 0.0, 0.1), are_backward[0], :open)
+  var outer = respelled(jagged(outside, 40.0, 0.1), are_backward[1], :open)
+  plain = Frame.point_to_point(inner, outer)
+  inner.points.grow_by(repeats, inner.points[0])
+  outer.points.grow_by(repeats, outer.points[0])
+  expect can_join(inner, outer)
+
+  // The next test has the exception.
+  if are_backward[0] == are_backward[1] or repeats == 1 {
+    expect are_the_same(Frame.point_to_point(inner, outer), plain)
+  }
+}
+
+// NOTES.md says why this frame is kept.
+test "outlines that run opposite ways and are both closed twice are joined a corner out of step" {
+  (hole, rim) = (Outline.circle(1.0, 12), Outline.circle(3.0, 12))
+  inner = respelled(respelled(hole, true, :closed), false, :closed)
+  outer = respelled(respelled(rim, false, :closed), false, :closed)
+  late = Outline { points: [hole.points[0]] + hole.points }
+  model = ladder.point_to_point(late, Outline { points: closed(rim) })
+  expect Frame.point_to_point(inner, outer).width.is_near(model.width(), 1e-12)
+}
+
 test "where the counts are equal, a last point that lies on the first keeps its partner" {
   (inner, outer) = (Outline.rectangle(40.0, 20.0, 10.0), Outline.rectangle(60.0, 40.0, 10.0))
   (frame, model) = (Frame.point_to_point(inner, outer), ladder.point_to_point(inner, outer))
