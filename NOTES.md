@@ -12,7 +12,7 @@ None.
 6. A band stays between its outlines.
 7. A band has as many copies as I asked for, each closed, and evenly shifted.
 8. Unless I ask for more, no call makes more than 10,000,000 points. It refuses with a `Problem`, and my program goes on.
-9. Repeating an outline's first point at its end never changes a frame.
+9. Repeating an outline's first point at its end never changes a frame. The two exceptions are under "Other rules".
 
 ## Other rules
 - A stage's `laps` says how fast its wheel goes round, since tooth counts only fix how it spins as it rolls. By default, that's one lap of its track for each turn of the drive.
@@ -31,6 +31,9 @@ None.
 - Outlines that touch or cross, each other or themselves, are refused, and so are ones that would fold the band over. A gap that's within rounding counts as touching.
 - A frame smaller than about 1e-142 is refused, since its lengths would underflow.
 - Outlines that run opposite ways can be joined point to point. Their first points are joined, and the rest are counted the same way round.
+- Outlines whose counts differ by two or more can't be joined point to point, even if all of the extra points repeat the first. The refusal gives the counts as they were written.
+- Where the counts are equal and only one outline ends on its first point, that point counts, and is joined to the other's last.
+- Where outlines run opposite ways and both end on their first point twice or more, only the last repeat is left out, or if that makes no frame, as many as both have. So they can be out of step, and then the frame is slanted or refused. That's kept because a frame that has been given has to stay the same.
 - `Frame.around` follows a ray at each corner of either outline. Between those, it joins points that are equally far along the two sides.
 - Petals and copies are spaced evenly by distance along the outlines, and not by angle.
 - A circle can't be woven, since its radius has no range to stretch across the band.

@@ -61,7 +61,12 @@ pub fn Frame.point_to_point(inner: Outline, outer: Outline) -> Frame fails Probl
 
   // A last pair that repeats the first is left out. Turning one outline round would move its
   // closing point up to second, and put the two out of step.
-  Frame.of_first_pairs(inner, outer, max(open_pairs, pairs - 1))
+  if pairs - open_pairs <= 1 { return Frame.of_first_pairs(inner, outer, open_pairs) }
+
+  // Any more such pairs stay if they make a frame, since drawings depend on it (see NOTES.md).
+  Frame.of_first_pairs(inner, outer, pairs - 1) catch _ {
+    Frame.of_first_pairs(inner, outer, open_pairs)
+  }
 }
 
 fn Frame.of_first_pairs(inner: Outline, outer: Outline, count: Int) -> Frame fails Problem {
