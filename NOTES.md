@@ -10,9 +10,12 @@ None.
 4. Turning a curve by one step of its symmetry gives the same curve.
 5. Suggested gears are ones that I own, and they draw the petals that I asked for. No pair that would is left out.
 6. A band stays between its outlines.
-7. A band has as many copies as I asked for, each closed, and evenly shifted.
+7. A band has as many copies as I asked for, each made of closed strands, and they share out a gap evenly.
 8. Unless I ask for more, no call makes more than 10,000,000 points. It refuses with a `Problem`, and my program goes on.
 9. Repeating an outline's first point at its end never changes a frame. The two exceptions are under "Other rules".
+10. Each copy has exactly the petals that I asked for, each drawn once.
+11. The first copy has a tip at every pin, within twice the tolerance.
+12. Without pins, a band with the curve's own count is the same, point for point, whether or not I give that count.
 
 ## Other rules
 - A stage's `laps` says how fast its wheel goes round, since tooth counts only fix how it spins as it rolls. By default, that's one lap of its track for each turn of the drive.
@@ -25,7 +28,7 @@ None.
 - A wheel inside a ring needs fewer teeth than the ring. Nothing else is checked for collisions, and a pen may be beyond its wheel's rim.
 - A negative length or pen offset points the opposite way.
 - Speeds and periods whose exact arithmetic doesn't fit in 64 bits are refused, and never rounded.
-- A tolerance finer than rounding allows is refused, with the finest that would do. For a band, that depends on how far its curve is stretched, but not on where the curve is.
+- A tolerance finer than rounding allows is refused, with the finest that would do. For a band, that depends on how far its curve is stretched, across the frame or to a wider gap, but not on where the curve is.
 - `max_points`, or its default, also limits the samples that a band is made from. So one strand whose pen goes through its center can be refused though it would just have fitted.
 - If no pair of gears draws the petals, the list of suggestions is empty.
 - Outlines that touch or cross, each other or themselves, are refused, and so are ones that would fold the band over. A gap that's within rounding counts as touching.
@@ -35,6 +38,9 @@ None.
 - Where the counts are equal and only one outline ends on its first point, that point counts, and is joined to the other's last.
 - Where outlines run opposite ways and both end on their first point twice or more, only the last repeat is left out, or if that makes no frame, as many as both have. So they can be out of step, and then the frame is slanted or refused. That's kept because a frame that has been given has to stay the same.
 - `Frame.around` follows a ray at each corner of either outline. Between those, it joins points that are equally far along the two sides.
-- Petals and copies are spaced evenly by distance along the outlines, and not by angle.
+- Petals and copies are spaced evenly within each stretch, by distance along the outlines, and not by angle.
+- With pins and no count or spacing, the curve's own count is refused if it's below the number of stretches.
+- Where the frame lingers on a point across its own start, that's one run, and the point is the first along the frame.
+- A pin may be any finite distance away, inside the frame or outside it.
 - A circle can't be woven, since its radius has no range to stretch across the band.
-- Where a curve goes through its own center, its strands run half a lap along the inner outline. Where it only touches the center and turns back, so do they.
+- Where a curve goes through its own center, its strands run along the inner outline for half as many gaps as the curve has petals. That's half a lap at the curve's own count. Where it only touches the center and turns back, so do they.
