@@ -8,6 +8,7 @@ import ./src/curve
 import ./src/frame
 import ./src/gears
 import ./src/kit
+import ./src/layout
 import ./src/outline
 import ./src/plane
 import ./src/problem
@@ -28,4 +29,5 @@ pub type Kit = kit.Kit
 pub type Pairing = kit.Pairing
 pub type Outline = outline.Outline
 pub type Frame = frame.Frame
+pub type Petals = layout.Petals
 pub type Band = band.Band

@@ -2,12 +2,16 @@
 
 import ./curve { Curve }
 import ./frame { Frame }
+import ./layout { Layout, Petals }
 import ./plane { Point, point_limit }
 import ./problem { Problem }
-import ./wave { Wave, finest_tolerance }
+import ./wave { Wave, finest_tolerance, most_petals }
 
-// Each strand is a polyline that ends on its first point.
-pub data Band { strands: List<List<Point>> }
+pub data Band {
+  strands: List<List<Point>>,  // Each is a polyline that ends on its first point.
+  strands_per_copy: Int = 1,   // The first copy's strands come first, and so on.
+  gaps: List<Int> = [],        // How many each stretch has. They add up to a copy's petals.
+}
 
 // The curve's angle about its center becomes distance round the frame, and its radius is stretched
 // to reach from the inner outline to the outer. The copies share out the gap from one petal to the
@@ -20,8 +24,12 @@ pub fn Band.weave(
   copies: Int,
   tolerance: F64,
   max_points: Int = point_limit,
+  petals: Petals = :own,
 ) -> Band fails Problem {
-  claim if succeeds { result.strands.size == copies }
+  claim if succeeds {
+    result.strands_per_copy >= 1 and result.strands.size == copies * result.strands_per_copy
+  }
+
   claim if succeeds {
     every strand in result.strands { plane.is_closed(strand) }
   }
@@ -29,21 +37,28 @@ pub fn Band.weave(
   claim if succeeds { result.strands.sum(strand => strand.size) <= max_points }
 
   if copies < 1 { fail :too_few_copies(copies) }
-  finest = max(frame.resolution, finest_tolerance(curve, frame.width, max_points))
+  layout = Layout.of(petals, curve.petals, most_petals(curve, max_points))
+    else fail :too_many_points(max_points)
+  lap = frame.length * (F64(curve.petals) / F64(layout.petals()))
+  finest =
+    max(frame.resolution, finest_tolerance(curve, frame.width, lap - frame.length, max_points))
   if not (tolerance >= finest) { fail :tolerance_too_fine(finest) }
 
   // Half of the tolerance is for unrolling the curve, and half for bending it round the frame.
-  wave = Wave(curve, Point { x: frame.length, y: frame.width }, tolerance / 2, max_points)
+  wave = Wave(curve, layout.petals(), Point { x: lap, y: frame.width }, tolerance / 2, max_points)
+  strands_per_copy = wave.route.strands()
   var strands = List<List<Point>>(), room = max_points
   for i in 0..copies {
-    shift = F64(i) / F64(copies) / F64(wave.petals)
-    strand =
-      frame.fit(wave.spots(shift), tolerance / 2, room) else fail :too_many_points(max_points)
-    room -= strand.size
-    strands.push(strand)
+    shift = F64(i) / F64(copies) / F64(wave.route.petals)
+    for number in 0..strands_per_copy {
+      strand = frame.fit(wave.spots(number, shift), tolerance / 2, room)
+        else fail :too_many_points(max_points)
+      room -= strand.size
+      strands.push(strand)
+    }
   }
 
-  Band { strands }
+  Band { strands, strands_per_copy, gaps: layout.gaps }
 }
 
 pub proof fn weave_is_limited_by_default(curve: Curve, frame: Frame, copies: Int, tolerance: F64) {

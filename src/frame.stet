@@ -156,6 +156,7 @@ internal fn Frame.fit(self, path: [Spot], tolerance: F64, max_points: Int) -> Li
       across = across_at(@rung(at.cell + side).along, path[i - 1], path[i])
       @draw(at, Place { ..at, share: F64(side), across }, tolerance, edit points)
       at = Place { cell: at.cell + step, share: F64(1 - side), across }
+      if points.size > max_points { return none }  // One step of the path may go many laps.
     }
 
     @draw(at, target, tolerance, edit points)

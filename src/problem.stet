@@ -19,6 +19,7 @@ pub type Problem =
   | too_few_copies(Int)
   | crosses_itself_near(Point)
   | outline_too_large(Int)
+  | too_few_petals(Int)
 
 pub Problem is Shown {
   fn text(self) -> Text {
@@ -43,6 +44,7 @@ pub Problem is Shown {
       :too_few_copies(copies) => "a band can't have {copies} copies"
       :crosses_itself_near(p) => "an outline crosses or touches itself near ({p.x}, {p.y})"
       :outline_too_large(limit) => "the outline would take more points than the limit of {limit}"
+      :too_few_petals(count) => "a band needs at least 1 petal, and can't have {count}"
     }
   }
 }

@@ -7,17 +7,27 @@ import ./frame { Spot }
 import ./motion { Sample }
 import ./plane { Point, bearing, distance_to_chord }
 import ./problem { Problem }
+import ./ratio { Whole }
+import ./route { Route }
 
-// One petal, whose `across` spans 0 to 1. The next petal begins advance/petals of a lap further on.
-pub type Wave { petal: List<Spot>, pub readonly petals: Int, advance: F64 }
+// One petal, whose `across` spans 0 to 1. It's scaled so that the route's petals fill one lap.
+pub type Wave { petal: List<Spot>, pub readonly route: Route }
 
 // A first look at one petal, in even steps, and how far its radius rises and falls.
 type Sketch { samples: List<Polar>, rise: F64 }
 
+// Any rise and fall of the radius is at most twice as fast as the fastest arm.
+fn sketch_steps(curve: Curve) -> Int? { (32 * curve.motion.fastest_turns()).ceil().to_int() }
+
+// With more petals than this, even the sketches of them would exceed max_points.
+pub fn most_petals(curve: Curve, max_points: Int) -> Int {
+  steps = sketch_steps(curve) else return 0
+  max_points / steps
+}
+
 fn Sketch.new(curve: Curve, max_points: Int) -> Sketch fails Problem {
-  // Any rise and fall of the radius is at most twice as fast as the fastest arm.
-  steps = (32 * curve.motion.fastest_turns()).ceil().to_int() else fail :too_many_points(max_points)
-  if steps > max_points / curve.petals { fail :too_many_points(max_points) }
+  steps = sketch_steps(curve) else fail :too_many_points(max_points)
+  if steps > max_points { fail :too_many_points(max_points) }
 
   samples = List.filled_by(steps + 1, i => Polar.of(curve, F64(i) / F64(steps)))
   (low, high) = radius_range(samples)
@@ -25,45 +35,60 @@ fn Sketch.new(curve: Curve, max_points: Int) -> Sketch fails Problem {
   Sketch { samples, rise: high - low }
 }
 
-// Stretching the radius across a band stretches its rounding too. At this tolerance, what a step is
-// allowed for that comes to a quarter of it.
-pub fn finest_tolerance(curve: Curve, width: F64, max_points: Int) -> F64 fails Problem {
-  16 * curve.noise * width / Sketch(curve, max_points).rise
+// Stretching the radius across a band stretches its rounding too, and so does making a lap of the
+// curve longer than the frame, by `extra_length`. At this tolerance, what a step is allowed for
+// either comes to a quarter of it.
+pub fn finest_tolerance(curve: Curve, width: F64, extra_length: F64, max_points: Int) -> F64
+    fails Problem {
+  rounding = 16 * curve.noise
+  max(rounding * width / Sketch(curve, max_points).rise, rounding * extra_length / tau)
 }
 
 // Samples the curve finely enough to look smooth when a lap of it is stretched to `size`.
-pub fn Wave.new(curve: Curve, size: Point, tolerance: F64, max_points: Int) -> Wave fails Problem {
+pub fn Wave.new(curve: Curve, petals: Int, size: Point, tolerance: F64, max_points: Int) -> Wave
+    fails Problem {
   sketch = Sketch(curve, max_points)
   stretch = Stretch { per_lap: size.x, per_radius: size.y / sketch.rise, tolerance }
-  samples = stretch.refine(curve, sketch.samples, max_points / curve.petals)
+  samples = stretch.refine(curve, sketch.samples, max_points / petals)
     else fail :too_many_points(max_points)
-  Wave.of_samples(samples, curve)
+  Wave.of_samples(samples, curve, petals, max_points) else fail :too_many_points(max_points)
 }
 
 // A sample that's within rounding of the center has no bearing of its own, so it takes a
-// neighbor's.
-fn Wave.of_samples(samples: [Polar], curve: Curve) -> Wave {
+// neighbor's. Returns none if a copy would go more laps than it may have points.
+fn Wave.of_samples(samples: [Polar], curve: Curve, petals: Int, max_points: Int) -> Wave? {
   kept = samples[..samples.size - 1]  // The last sample is the next petal's first.
   (low, high) = radius_range(kept)
   first =
     samples.first_where(sample => sample.radius > curve.noise) else panic("the radius has a range")
-  var petal = List<Spot>(), along = first.bearing
+  scale = F64(curve.petals) / F64(petals)
+  whole_laps = (first.bearing * scale).trunc()  // They move nothing, and may be too many to count.
+  var petal = List<Spot>(), turns = first.bearing, swept = 0.0
   for sample in kept {
-    if sample.radius > curve.noise { along += shorter_way(sample.bearing - along) }
-    petal.push(Spot { along, across: (sample.radius - low) / (high - low) })
+    if sample.radius > curve.noise {
+      sweep = shorter_way(sample.bearing - turns)
+      turns += sweep
+      swept += sweep.abs()
+    }
+
+    across = (sample.radius - low) / (high - low)
+    petal.push(Spot { along: turns * scale - whole_laps, across })
   }
 
   // The curve knows exactly where the next petal goes. The samples only count the whole laps, since
   // near the center their bearings are rough.
-  laps = (along - first.bearing - F64(curve.stride) / F64(curve.petals)).round()
-  Wave { petal, petals: curve.petals, advance: F64(curve.stride) + laps * F64(curve.petals) }
+  laps = turns - first.bearing - F64(curve.stride) / F64(curve.petals)
+  if (swept + shorter_way(laps).abs()) * F64(curve.petals) > F64(max_points) { return none }
+  advance = i128(curve.stride) + i128(try laps.round().to_int()) * i128(curve.petals)
+  Wave { petal, route: Route { petals, advance: try Whole.of(advance) } }
 }
 
-// The whole curve, moved along by `shift` laps. The last spot is whole laps on from the first.
-pub fn Wave.spots(self, shift: F64) -> List<Spot> {
-  List.filled_by(@petal.size * @petals + 1, i => {
+// One strand, moved along by `shift` laps. The last spot is whole laps on from the first.
+pub fn Wave.spots(self, strand: Int, shift: F64) -> List<Spot> {
+  List.filled_by(@petal.size * @route.petals_per_strand() + 1, i => {
     spot = @petal[i % @petal.size]
-    Spot { ..spot, along: spot.along + shift + F64(i / @petal.size) * @advance / F64(@petals) }
+    start = F64(@route.position(strand, i / @petal.size)) / F64(@route.petals)
+    Spot { ..spot, along: spot.along + shift + start }
   })
 }
 

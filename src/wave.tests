@@ -4,17 +4,13 @@ import ./ratio { Ratio }
 const size = Point { x: 600.0, y: 20.0 }
 
 fn wave_of(arms: [(F64, Int)], tolerance: F64 = 0.01, max_points: Int = 100_000) -> Wave {
-  Wave(
-    Curve(arms.map(((length, speed)) => Arm { length, speed: Ratio(speed) })),
-    size,
-    tolerance,
-    max_points,
-  )
+  curve = Curve(arms.map(((length, speed)) => Arm { length, speed: Ratio(speed) }))
+  Wave(curve, curve.petals, size, tolerance, max_points)
 }
 
 test "a wave spans the band, and goes round as often as the longer arm does" {
   (length, laps) = each((1e-12, 3.0), (1e-9, 3.0), (0.999999, 3.0), (1.000001, -5.0), (4.0, -5.0))
-  spots = wave_of([(1.0, 3), (length, -5)], each(0.01, 1000.0)).spots(0.25)
+  spots = wave_of([(1.0, 3), (length, -5)], each(0.01, 1000.0)).spots(0, 0.25)
   levels = spots.map(spot => spot.across)
   expect levels.min() == 0.0 and levels.max() == 1.0
   expect spots.first() == Spot { along: 0.25, across: 1.0 }
@@ -22,7 +18,7 @@ test "a wave spans the band, and goes round as often as the longer arm does" {
 }
 
 test "a pass through the center is a run along the inner edge" {
-  spots = wave_of([(1.0, 1), (1.0, each(-1, -4, 2))], 1e-4).spots(0.0)
+  spots = wave_of([(1.0, 1), (1.0, each(-1, -4, 2))], 1e-4).spots(0, 0.0)
   jumps = List
     .filled_by(spots.size - 1, i => (spots[i], spots[i + 1]))
     .filter(((a, b)) => (a.along - b.along).abs() > 0.125)
@@ -35,7 +31,7 @@ test "a step is halved even if the wave crosses its chord in the very middle" {
   start_degrees = 90.0 - 360.0 / 64 * F64(each(0..8)) / 8
   ripple = Arm { length: 1e-6, speed: Ratio(2), start_degrees }
   curve = Curve([Arm { length: 1.0, speed: Ratio(1) }, ripple])
-  spots = Wave(curve, size, 1e-5, 100_000).spots(0.0)
+  spots = Wave(curve, 1, size, 1e-5, 100_000).spots(0, 0.0)
   for i in 0..100 {
     pen = curve.point_at(0.001 + F64(i) / 5000)
     (along, across) = (bearing(pen), (pen.length() - 1.0 + 1e-6) / 2e-6)

@@ -1,0 +1,91 @@
+import guilloche { Band, Curve, Frame, Outline, Petals }
+import ./cases { gears, has_even_tips, refusal, ring, strands_of, tips, weave }
+import ./model { arm, pair, stay_near, turned }
+
+test "two copies of 20 petals are a strand each, and share out the gap" {
+  band = weave(ring(), 2, :count(20))
+  expect band.gaps == [20] and band.strands.size == 2
+  expect has_even_tips(strands_of(band, 0), 20, 0.0) and has_even_tips(strands_of(band, 1), 20, 9.0)
+}
+
+test "a copy of 21 petals is 3 strands of 7" {
+  band = weave(ring(), 2, :count(21))
+  expect band.strands_per_copy == 3 and band.strands.size == 6
+  expect band.strands.all(strand => tips([strand]).size == 7 and strand.first() == strand.last())
+  expect has_even_tips(strands_of(band, 0), 21, 0.0)
+  expect has_even_tips(strands_of(band, 1), 21, 180.0 / 21)
+}
+
+test "a copy may have one petal" {
+  band = weave(ring(), 2, :count(1))
+  expect band.strands.size == 2
+  expect has_even_tips(strands_of(band, 0), 1, 0.0) and has_even_tips(strands_of(band, 1), 1, 180.0)
+}
+
+test "a curve that never goes round its center has a strand for each petal" {
+  curve = Curve([arm(10.0, 1), arm(8.0, -1), arm(4.0, 2, 90.0), arm(4.0, -2, 90.0)])
+  band = Band.weave(curve, ring(), 1, 0.01, petals: :count(5))
+  expect band.strands.size == 5 and band.strands_per_copy == 5
+  for i, strand in band.strands {
+    (moved, next) = (strand.map(p => turned(p, 0.2)), band.strands[(i + 1) % 5])
+    expect strand.first() == strand.last()
+    expect stay_near(moved, next, 1e-9) and stay_near(next, moved, 1e-9)
+  }
+}
+
+fn fingerprint(band: Band) -> u64 {
+  var hash = u64(0)
+  for p in band.strands.flatten() {
+    hash = (hash *% 1_000_003 +% p.x.bits()) *% 1_000_003 +% p.y.bits()
+  }
+
+  hash
+}
+
+// The fingerprints were taken before petals could be chosen. At 60, the pen goes through its
+// center.
+test "a band with the curve's own count hasn't changed by a bit, whether or not that's given" {
+  (pen_offset, expected) =
+    each((20.0, u64(17_433_850_044_613_515_471)), (60.0, u64(3_846_198_044_972_295_029)))
+  curve = pair(:inside(96), 36, pen_offset).curve()
+  band = Band.weave(curve, ring(), 2, 0.01)
+  expect fingerprint(band) == expected and band.gaps == [8] and band.strands_per_copy == 1
+  expect Band.weave(curve, ring(), 2, 0.01, petals: each(Petals.own, :count(8))) == band
+}
+
+test "a count below 1 is refused" {
+  count = each(0, -1, Int.min_value())
+  expect refusal(() => weave(ring(), 1, :count(count)))
+    == "a band needs at least 1 petal, and can't have {count}"
+}
+
+test "a huge count is refused for its points" {
+  count = each(1_000_000_000, Int.max_value())
+  expect weave(ring(), 1, :count(count)) fails :too_many_points(10_000_000)
+  expect Band.weave(gears(), ring(), 1, 0.01, count, :count(count)) fails :too_many_points(_)
+}
+
+test "max_points covers all the strands of all the copies" {
+  size = weave(ring(), 2, :count(21)).strands.sum(strand => strand.size)
+  expect Band.weave(gears(), ring(), 2, 0.01, size, :count(21)) succeeds
+  expect Band.weave(gears(), ring(), 2, 0.01, size - 1, :count(21)) fails :too_many_points(_)
+}
+
+test "a curve with too many petals to weave can lend its pattern to a few" {
+  curve = Curve([arm(1.0, 1), arm(1e-8, 100_000_001)])
+  expect Band.weave(curve, ring(), 1, 0.01) fails :too_many_points(_)
+  expect has_even_tips(Band.weave(curve, ring(), 1, 0.01, petals: :count(5)).strands, 5, 0.0)
+}
+
+test "one petal that would go round the frame too often is refused" {
+  curve = Curve([arm(1.0, 1), arm(each(1.0, 0.5), 1 + each(10_000, 1 << 30, 1 << 62))])
+  expect Band.weave(curve, ring(), 1, F64.infinity(), 100_000, :count(1)) fails :too_many_points(
+    100_000
+  )
+}
+
+test "a gap that's widened until rounding shows can't have a fine tolerance" {
+  curve = Curve([arm(1.0, 1, 100.0), arm(1e-12, 1_000_000_000_001)])
+  thin = Frame.around(Outline.circle(1000.0), Outline.circle(1000.001))
+  expect Band.weave(curve, thin, 1, 0.001, petals: :count(1)) fails :tolerance_too_fine(_)
+}
