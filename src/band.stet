@@ -37,7 +37,7 @@ pub fn Band.weave(
   claim if succeeds { result.strands.sum(strand => strand.size) <= max_points }
 
   if copies < 1 { fail :too_few_copies(copies) }
-  layout = Layout.of(petals, curve.petals, most_petals(curve, max_points))
+  layout = Layout.of(frame, petals, curve.petals, most_petals(curve, max_points))
     else fail :too_many_points(max_points)
   lap = frame.length * (F64(curve.petals) / F64(layout.petals()))
   finest =

@@ -106,6 +106,9 @@ fn Frame.of_rungs(given: [Rung], resolution: F64) -> Frame fails Problem {
   Frame { rungs, length, width, resolution }
 }
 
+// Distances along the frame that are this close differ only by rounding. Each rung adds some.
+internal fn Frame.slack(self) -> F64 { @resolution + F64(@rungs.size) * F64.epsilon() * @length }
+
 // `along` counts laps of a frame, and `across` goes from 0 on the inner outline to 1 on the outer.
 pub data Spot { along: F64, across: F64 }
 

@@ -20,6 +20,7 @@ pub type Problem =
   | crosses_itself_near(Point)
   | outline_too_large(Int)
   | too_few_petals(Int)
+  | impossible_spacing(F64)
 
 pub Problem is Shown {
   fn text(self) -> Text {
@@ -45,6 +46,8 @@ pub Problem is Shown {
       :crosses_itself_near(p) => "an outline crosses or touches itself near ({p.x}, {p.y})"
       :outline_too_large(limit) => "the outline would take more points than the limit of {limit}"
       :too_few_petals(count) => "a band needs at least 1 petal, and can't have {count}"
+      :impossible_spacing(spacing) =>
+        "a spacing has to be finite and above 0, and can't be {spacing}"
     }
   }
 }

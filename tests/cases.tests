@@ -8,6 +8,11 @@ pub fn gears() -> Curve { pair(:inside(96), 36, 20.0).curve() }
 
 pub fn ring() -> Frame { Frame.around(Outline.circle(20.0), Outline.circle(30.0)) }
 
+// Its length is 855.086.
+pub fn border() -> Frame {
+  Frame.point_to_point(Outline.rectangle(249.0, 162.0, 10.0), Outline.rectangle(281.0, 194.0, 26.0))
+}
+
 pub fn weave(frame: Frame, copies: Int, petals: Petals) -> Band {
   Band.weave(gears(), frame, copies, 0.01, petals: petals)
 }

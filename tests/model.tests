@@ -86,6 +86,11 @@ pub fn polygon(corners: [(Int, Int)]) -> Outline {
   Outline { points: corners.map(((x, y)) => point(F64(x), F64(y))) }
 }
 
+// The outline, turned about the origin and then moved.
+pub fn placed(outline: Outline, turns: F64, offset: Point) -> Outline {
+  Outline { points: outline.points.map(p => turned(p, turns) + offset) }
+}
+
 pub type Radius = Int where 1 <= it <= 30
 
 pub fn jagged(radii: [Radius], more: F64, turns: F64) -> Outline {

@@ -1,6 +1,6 @@
 import guilloche { Band, Curve, Frame, Outline, Petals }
-import ./cases { gears, has_even_tips, refusal, ring, strands_of, tips, weave }
-import ./model { arm, pair, stay_near, turned }
+import ./cases { border, gears, has_even_tips, refusal, ring, strands_of, tips, weave }
+import ./model { arm, pair, placed, point, stay_near, turned }
 
 test "two copies of 20 petals are a strand each, and share out the gap" {
   band = weave(ring(), 2, :count(20))
@@ -50,7 +50,8 @@ test "a band with the curve's own count hasn't changed by a bit, whether or not 
   curve = pair(:inside(96), 36, pen_offset).curve()
   band = Band.weave(curve, ring(), 2, 0.01)
   expect fingerprint(band) == expected and band.gaps == [8] and band.strands_per_copy == 1
-  expect Band.weave(curve, ring(), 2, 0.01, petals: each(Petals.own, :count(8))) == band
+  expect Band.weave(curve, ring(), 2, 0.01, petals: each(Petals.own, :count(8), :spacing(20.0)))
+    == band
 }
 
 test "a count below 1 is refused" {
@@ -88,4 +89,32 @@ test "a gap that's widened until rounding shows can't have a fine tolerance" {
   curve = Curve([arm(1.0, 1, 100.0), arm(1e-12, 1_000_000_000_001)])
   thin = Frame.around(Outline.circle(1000.0), Outline.circle(1000.001))
   expect Band.weave(curve, thin, 1, 0.001, petals: :count(1)) fails :tolerance_too_fine(_)
+}
+
+test "a spacing gives the nearest count, and at least 1" {
+  (spacing, count) = each((12.0, 71), (10.0, 86), (5000.0, 1), (F64.max_value(), 1))
+  band = weave(border(), 3, :spacing(spacing))
+  expect band.gaps == [count] and band.strands.size == 3
+  expect band == weave(border(), 3, :count(count))
+}
+
+test "a half is rounded up, however the frame is turned and moved" (degrees: u8, x: i16) {
+  (turns, offset) = (F64(degrees) / 360, point(F64(x), 0.1))
+  frame = Frame.point_to_point(
+    placed(Outline.rectangle(30.0, 10.0), turns, offset),
+    placed(Outline.rectangle(40.0, 20.0), turns, offset),
+  )
+
+  expect weave(frame, 1, :spacing(40.0)).gaps == [3]
+  expect weave(frame, 1, :spacing(40.000001)).gaps == [2]
+}
+
+test "a spacing that isn't finite and above 0 is refused" {
+  spacing = each(0.0, -1.0, F64.infinity(), F64.nan())
+  expect refusal(() => weave(ring(), 1, :spacing(spacing)))
+    == "a spacing has to be finite and above 0, and can't be {spacing}"
+}
+
+test "a tiny spacing is refused for its points" {
+  expect weave(ring(), 1, :spacing(each(1e-6, 1e-300, 5e-324))) fails :too_many_points(10_000_000)
 }
