@@ -120,6 +120,11 @@ fn Frame.rung(self, number: Int) -> Rung {
   Rung { ..rung, along: rung.along + F64(number.floor_div(@rungs.size)) }
 }
 
+// Each rung's outer point and how far along it is, ending with the first rung a lap later.
+internal fn Frame.outer_marks(self) -> List<(Point, F64)> {
+  List.filled_by(@rungs.size + 1, i => (@rung(i).outer, @rung(i).along))
+}
+
 fn Frame.locate(self, spot: Spot) -> Place {
   lap = spot.along.floor().to_int() else panic("a spot is finite")
   along = spot.along - F64(lap)

@@ -21,6 +21,7 @@ pub type Problem =
   | outline_too_large(Int)
   | too_few_petals(Int)
   | impossible_spacing(F64)
+  | pin_not_finite(Point)
 
 pub Problem is Shown {
   fn text(self) -> Text {
@@ -48,6 +49,7 @@ pub Problem is Shown {
       :too_few_petals(count) => "a band needs at least 1 petal, and can't have {count}"
       :impossible_spacing(spacing) =>
         "a spacing has to be finite and above 0, and can't be {spacing}"
+      :pin_not_finite(p) => "the pin at ({p.x}, {p.y}) isn't finite"
     }
   }
 }
