@@ -37,9 +37,9 @@ pub fn Band.weave(
   claim if succeeds { result.strands.sum(strand => strand.size) <= max_points }
 
   if copies < 1 { fail :too_few_copies(copies) }
-  layout = Layout.of(frame, petals, curve.petals, most_petals(curve, max_points))
+  layout = Layout.of(frame, [], petals, curve.petals, most_petals(curve, max_points))
     else fail :too_many_points(max_points)
-  lap = frame.length * (F64(curve.petals) / F64(layout.petals()))
+  lap = layout.widest(curve.petals)
   finest =
     max(frame.resolution, finest_tolerance(curve, frame.width, lap - frame.length, max_points))
   if not (tolerance >= finest) { fail :tolerance_too_fine(finest) }

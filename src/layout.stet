@@ -1,31 +1,81 @@
 // How many petals a band has, and where along its frame they go.
 
 import ./frame { Frame }
+import ./plane { Point }
 import ./problem { Problem }
+import ./rim
 
 // Each copy has as many petals as its curve, or this many, or gaps of about this length.
 pub type Petals = own | count(Int) | spacing(F64)
 
-// The number of gaps in each stretch of the frame.
-pub data Layout { gaps: List<Int> }
+// The pins' places, in laps, and the length and number of gaps of the stretch that starts at each.
+// Without pins, there's one stretch and no place.
+pub data Layout { places: List<F64>, lengths: List<F64>, gaps: List<Int> }
 
 // Returns none if there would be more than `most` petals.
-pub fn Layout.of(frame: Frame, petals: Petals, own: Int, most: Int) -> Layout? fails Problem {
+pub fn Layout.of(frame: Frame, pins: [Point], petals: Petals, own: Int, most: Int) -> Layout?
+    fails Problem {
+  places = rim.places(frame, pins)
+  lengths = stretch_lengths(places, frame.length)
   gaps = match petals {
-    :own => gaps_by_count(own, most)
-    :count(count) => gaps_by_count(count, most)
-    :spacing(spacing) => gaps_by_spacing([frame.length], frame.slack(), spacing, most)
+    :own => gaps_by_count(lengths, frame.slack(), own, most)
+    :count(count) => gaps_by_count(lengths, frame.slack(), count, most)
+    :spacing(spacing) => gaps_by_spacing(lengths, frame.slack(), spacing, most)
   }
 
-  Layout { gaps: try gaps }
+  Layout { places, lengths, gaps: try gaps }
 }
 
 pub fn Layout.petals(self) -> Int { @gaps.sum() }
 
-fn gaps_by_count(count: Int, most: Int) -> List<Int>? fails Problem {
+// The length of this many gaps, where they're widest.
+pub fn Layout.widest(self, gaps: Int) -> F64 {
+  spans = List.filled_by(@gaps.size, i => @lengths[i] * (F64(gaps) / F64(@gaps[i])))
+  spans.max() else panic("there's a stretch")
+}
+
+fn stretch_lengths(places: [F64], lap: F64) -> List<F64> {
+  if places.size <= 1 { return [lap] }
+  List.filled_by(places.size, i => (places[(i + 1) % places.size] - places[i]).floor_mod(1.0) * lap)
+}
+
+// Each stretch gets one gap, and the rest go in turn to the one whose gaps are widest.
+fn gaps_by_count(lengths: [F64], slack: F64, count: Int, most: Int) -> List<Int>? fails Problem {
   if count < 1 { fail :too_few_petals(count) }
+  if count < lengths.size { fail :fewer_petals_than_stretches(count, lengths.size) }
   if count > most { return none }
-  [count]
+
+  var gaps = List.filled(lengths.size, 1), tied = List<Int>()
+  var waiting = Heap.of(List.filled_by(lengths.size, i => Gap(i, lengths[i], slack, 1)), is_wider)
+  for _ in lengths.size..count {
+    if tied.is_empty() { tied = pop_widest(edit waiting) }
+    next = tied.pop() else panic("some stretch is the widest")
+    gaps[next] += 1
+    waiting.push(Gap(next, lengths[next], slack, gaps[next]), is_wider)
+  }
+
+  gaps
+}
+
+// The width of a stretch's gaps, give or take rounding.
+data Gap { stretch: Int, low: F64, high: F64 }
+
+fn Gap.new(stretch: Int, length: F64, slack: F64, count: Int) -> Gap {
+  Gap { stretch, low: (length - slack) / F64(count), high: (length + slack) / F64(count) }
+}
+
+fn is_wider(a: Gap, b: Gap) -> Bool { a.high > b.high }
+
+// Removes all the stretches that tie for the widest gap, and lists them from last to first.
+fn pop_widest(edit waiting: Heap<Gap>) -> List<Int> {
+  widest = waiting.pop(is_wider) else panic("there's a stretch")
+  var tied: List<Int> = [widest.stretch]
+  while waiting.peek() is some(next) and next.high >= widest.low {
+    tied.push(next.stretch)
+    waiting.pop(is_wider)
+  }
+
+  tied.sorted().reversed()
 }
 
 // Rounds each stretch by itself. A length that's within `slack` of a half is rounded up too.

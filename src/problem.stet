@@ -22,6 +22,7 @@ pub type Problem =
   | too_few_petals(Int)
   | impossible_spacing(F64)
   | pin_not_finite(Point)
+  | fewer_petals_than_stretches(Int, Int)
 
 pub Problem is Shown {
   fn text(self) -> Text {
@@ -50,6 +51,7 @@ pub Problem is Shown {
       :impossible_spacing(spacing) =>
         "a spacing has to be finite and above 0, and can't be {spacing}"
       :pin_not_finite(p) => "the pin at ({p.x}, {p.y}) isn't finite"
+      :fewer_petals_than_stretches(count, stretches) => "a count of {count} is too few for {stretches} stretches between pins, which need a petal each"
     }
   }
 }
