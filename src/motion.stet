@@ -33,7 +33,12 @@ fn Motion.max_jerk(self) -> F64 {
 
 pub data Sample { time: F64, point: Point }
 
-fn Motion.sample_at(self, time: F64) -> Sample { Sample { time, point: @position(time) } }
+pub fn Motion.sample_at(self, time: F64) -> Sample { Sample { time, point: @position(time) } }
+
+// Whether the pen is getting further from the origin. Each rotor's tip moves square to the rotor.
+pub fn Motion.moves_outward(self, sample: Sample) -> Bool {
+  @rotors.sum(rotor => rotor.at(sample.time).cross(sample.point) * rotor.turns) > 0.0
+}
 
 // However loose the tolerance, a circle doesn't collapse to a line or a dot.
 const longest_step = 0.25
