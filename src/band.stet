@@ -5,7 +5,7 @@ import ./frame { Frame }
 import ./layout { Layout, Petals }
 import ./plane { Point, point_limit }
 import ./problem { Problem }
-import ./wave { Wave, finest_tolerance, most_petals }
+import ./wave { Anchor, Wave, finest_tolerance, most_petals }
 
 pub data Band {
   strands: List<List<Point>>,  // Each is a polyline that ends on its first point.
@@ -17,6 +17,9 @@ pub data Band {
 // to reach from the inner outline to the outer. The copies share out the gap from one petal to the
 // next, since a shift by a whole petal would draw the same line again.
 //
+// `petals` squeezes or stretches that pattern to another gap. The first copy has a tip at the point
+// of the outer outline that's nearest to each pin, and each stretch between pins has its own gap.
+//
 // The tolerance is how smooth the strands aim to be, and max_points limits them all together.
 pub fn Band.weave(
   curve: Curve,
@@ -25,6 +28,7 @@ pub fn Band.weave(
   tolerance: F64,
   max_points: Int = point_limit,
   petals: Petals = :own,
+  pins: [Point] = [],
 ) -> Band fails Problem {
   claim if succeeds {
     result.strands_per_copy >= 1 and result.strands.size == copies * result.strands_per_copy
@@ -37,21 +41,27 @@ pub fn Band.weave(
   claim if succeeds { result.strands.sum(strand => strand.size) <= max_points }
 
   if copies < 1 { fail :too_few_copies(copies) }
-  layout = Layout.of(frame, [], petals, curve.petals, most_petals(curve, max_points))
+  layout = Layout.of(frame, pins, petals, curve.petals, most_petals(curve, max_points))
     else fail :too_many_points(max_points)
+
+  // A wave that's smooth in the widest gaps stays smooth when it's squeezed into the others.
   lap = layout.widest(curve.petals)
   finest =
     max(frame.resolution, finest_tolerance(curve, frame.width, lap - frame.length, max_points))
   if not (tolerance >= finest) { fail :tolerance_too_fine(finest) }
 
+  pinned: Frame? = if pins.is_empty() { none } else { frame.respaced(layout.places, layout.gaps) }
+  anchor: Anchor = if pins.is_empty() { :angle_zero } else { :tip }
+
   // Half of the tolerance is for unrolling the curve, and half for bending it round the frame.
-  wave = Wave(curve, layout.petals(), Point { x: lap, y: frame.width }, tolerance / 2, max_points)
+  size = Point { x: lap, y: frame.width }
+  wave = Wave(curve, layout.petals(), size, tolerance / 2, max_points, anchor)
   strands_per_copy = wave.route.strands()
   var strands = List<List<Point>>(), room = max_points
   for i in 0..copies {
     shift = F64(i) / F64(copies) / F64(wave.route.petals)
     for number in 0..strands_per_copy {
-      strand = frame.fit(wave.spots(number, shift), tolerance / 2, room)
+      strand = (pinned else frame).fit(wave.spots(number, shift), tolerance / 2, room)
         else fail :too_many_points(max_points)
       room -= strand.size
       strands.push(strand)

@@ -150,6 +150,31 @@ pub fn Frame.point_at(self, along: F64, across: F64) -> Point fails Problem {
   point
 }
 
+// The same space, measured anew from the first of these places, which are in order. The stretch
+// from each place takes a share of the lap in proportion to its gaps, so a path of even petals gets
+// that many there. Each place has a rung, since a line bends where the gap changes.
+internal fn Frame.respaced(self, places: [F64], gaps: [Int]) -> Frame {
+  require places.size == gaps.size > 0
+
+  total = F64(gaps.sum())
+  var rungs = List<Rung>(), done = 0.0
+  for i, start in places {
+    end = places.get(i + 1) else (places[0] + 1.0)
+    at = @locate(Spot { along: start, across: 0.0 })
+    (inner, outer) = (@point_in_cell(at), @point_in_cell(Place { ..at, across: 1.0 }))
+    rungs.push(Rung { inner, outer, along: done / total })
+    for number in at.cell + 1..=@locate(Spot { along: end, across: 0.0 }).cell {
+      rung = @rung(number)
+      along = (done + F64(gaps[i]) * ((rung.along - start) / (end - start))) / total
+      if along < 1.0 { rungs.push(Rung { ..rung, along }) }  // At 1, it's the first one again.
+    }
+
+    done += F64(gaps[i])
+  }
+
+  Frame { rungs, length: @length, width: @width, resolution: @resolution }
+}
+
 // Bends a path round the frame and closes it. The last spot has to be whole laps on from the first.
 // There's a point wherever the path crosses a rung, so that no segment cuts a corner.
 internal fn Frame.fit(self, path: [Spot], tolerance: F64, max_points: Int) -> List<Point>? {

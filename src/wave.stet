@@ -9,9 +9,13 @@ import ./plane { Point, bearing, distance_to_chord }
 import ./problem { Problem }
 import ./ratio { Whole }
 import ./route { Route }
+import ./tip { time_of_tip }
 
 // One petal, whose `across` spans 0 to 1. It's scaled so that the route's petals fill one lap.
 pub type Wave { petal: List<Spot>, pub readonly route: Route }
+
+// What a wave has at `along` 0.
+pub type Anchor = angle_zero | tip
 
 // A first look at one petal, in even steps, and how far its radius rises and falls.
 type Sketch { samples: List<Polar>, rise: F64 }
@@ -45,13 +49,43 @@ pub fn finest_tolerance(curve: Curve, width: F64, extra_length: F64, max_points:
 }
 
 // Samples the curve finely enough to look smooth when a lap of it is stretched to `size`.
-pub fn Wave.new(curve: Curve, petals: Int, size: Point, tolerance: F64, max_points: Int) -> Wave
-    fails Problem {
+pub fn Wave.new(
+  curve: Curve,
+  petals: Int,
+  size: Point,
+  tolerance: F64,
+  max_points: Int,
+  anchor: Anchor = :angle_zero,
+) -> Wave fails Problem {
   sketch = Sketch(curve, max_points)
   stretch = Stretch { per_lap: size.x, per_radius: size.y / sketch.rise, tolerance }
   samples = stretch.refine(curve, sketch.samples, max_points / petals)
     else fail :too_many_points(max_points)
-  Wave.of_samples(samples, curve, petals, max_points) else fail :too_many_points(max_points)
+  wave = match anchor {
+    :angle_zero => Wave.of_samples(samples, curve, petals, max_points)
+    :tip => Wave.from_tip(samples, stretch, curve, petals, max_points)
+  }
+
+  wave else fail :too_many_points(max_points)
+}
+
+// Makes the tip one of the samples, and moves the wave so that it's at `along` 0.
+fn Wave.from_tip(
+  take rough: List<Polar>,
+  stretch: Stretch,
+  curve: Curve,
+  petals: Int,
+  max_points: Int,
+) -> Wave? {
+  time = time_of_tip(curve.motion, rough.map(polar => polar.sample()), curve.noise)
+  next = rough.partition_point(sample => sample.time < time)
+  if rough[next].time > time { rough.insert(next, Polar.of(curve, time)) }
+  samples = try stretch.refine(curve, rough, max_points / petals)  // The tip makes two new steps.
+
+  var wave = try Wave.of_samples(samples, curve, petals, max_points)
+  at_tip = wave.petal[samples.partition_point(sample => sample.time < time) % wave.petal.size].along
+  for edit spot in wave.petal { spot.along -= at_tip }
+  wave
 }
 
 // A sample that's within rounding of the center has no bearing of its own, so it takes a

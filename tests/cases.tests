@@ -13,8 +13,8 @@ pub fn border() -> Frame {
   Frame.point_to_point(Outline.rectangle(249.0, 162.0, 10.0), Outline.rectangle(281.0, 194.0, 26.0))
 }
 
-pub fn weave(frame: Frame, copies: Int, petals: Petals) -> Band {
-  Band.weave(gears(), frame, copies, 0.01, petals: petals)
+pub fn weave(frame: Frame, copies: Int, petals: Petals, pins: [Point] = []) -> Band {
+  Band.weave(gears(), frame, copies, 0.01, petals: petals, pins: pins)
 }
 
 pub fn strands_of(band: Band, number: Int) -> [List<Point>] {

@@ -67,6 +67,23 @@ pub fn stay_near(points: [Point], polyline: [Point], limit: F64) -> Bool {
   true
 }
 
+// Whether every point is near one of the polylines. Each search spreads out both ways from the
+// segment that matched last.
+pub fn stay_near_any(points: [Point], polylines: [List<Point>], limit: F64) -> Bool {
+  segments = polylines.flat_map(line => List.filled_by(line.size - 1, i => (line[i], line[i + 1])))
+  var at = 0
+  for p in points {
+    var tried = 0
+    while not (distance_to_segment(p, segments[at].0, segments[at].1) <= limit) {
+      tried += 1
+      if tried == segments.size { return false }
+      at = (if tried % 2 == 1 { at + tried } else { at - tried }).floor_mod(segments.size)
+    }
+  }
+
+  true
+}
+
 // The polyline's points, with more along each segment.
 pub fn filled_in(polyline: [Point]) -> List<Point> {
   List.filled_by((polyline.size - 1) * 4, i => {

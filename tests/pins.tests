@@ -1,0 +1,82 @@
+import guilloche { Band, Frame, Gears, Outline, Petals, Point, Stage }
+import ./cases { border, gears, has_even_tips, refusal, ring, strands_of, weave }
+import ./model { point, stay_near_any }
+
+fn corners(x: F64, y: F64) -> List<Point> {
+  [point(x, -y), point(-x, y), point(x, y), point(-x, -y)]
+}
+
+fn pinned_border(petals: Petals) -> Band { weave(border(), 3, petals, corners(140.5, 97.0)) }
+
+fn is_mirrored_in_both_axes(band: Band) -> Bool {
+  [point(-1.0, 1.0), point(1.0, -1.0)].all(flip => {
+    stay_near_any(band.strands.flatten().map(p => p * flip), band.strands, 0.02)
+  })
+}
+
+test "a pinned border has a tip at each corner, and is its own mirror image" {
+  band = pinned_border(:spacing(12.0))
+  expect band.gaps == [21, 14, 21, 14]
+  expect stay_near_any(corners(132.885, 89.385), strands_of(band, 0), 0.001)
+  expect is_mirrored_in_both_axes(band)
+}
+
+test "each stretch has at least one gap, and the widest gets the next" {
+  expect pinned_border(:spacing(1000.0)).gaps == [1, 1, 1, 1]
+  expect pinned_border(:count(4)).gaps == [1, 1, 1, 1]
+  expect pinned_border(:count(71)).gaps == [22, 14, 21, 14]
+  expect pinned_border(:own).gaps == [2, 2, 2, 2]
+
+  band = pinned_border(:count(72))
+  expect band.gaps == [22, 14, 22, 14] and band.strands.size == 9 and band.strands_per_copy == 3
+}
+
+test "a count below the number of stretches is refused, even if it's the curve's own" {
+  expect refusal(() => pinned_border(:count(3)))
+    == "a count of 3 is too few for 4 stretches between pins, which need a petal each"
+  expect pinned_border(:count(0)) fails :too_few_petals(0)
+  expect weave(ring(), 1, :own, Outline.circle(30.0, 9).points) fails :fewer_petals_than_stretches(
+    8,
+    9,
+  )
+}
+
+test "every point of a sharp outline may be a pin" {
+  (radius, gaps) = each((0.0, [4, 2, 4, 2]), (4.0, [3, 1, 3, 1]))
+  outer = Outline.rectangle(40.0, 20.0)
+  frame = Frame.point_to_point(Outline.rectangle(30.0, 10.0, radius), outer)
+  band = weave(frame, 1, :spacing(10.0), outer.points)
+  expect band.gaps == gaps
+  expect stay_near_any(corners(20.0, 10.0), band.strands, 1e-9) and is_mirrored_in_both_axes(band)
+}
+
+test "one pin turns the band, wherever the wheel starts" {
+  stage = Stage { track: :inside(96), wheel: 36, pen_offset: 20.0, start_degrees: each(0.0, 25.0) }
+  (pin, degrees) = each((point(0.0, 100.0), 90.0), (point(0.0, 0.0), 0.5))
+  band =
+    Band.weave(Gears { stages: [stage] }.curve(), ring(), 1, 0.01, petals: :count(5), pins: [pin])
+  expect band.gaps == [5] and has_even_tips(band.strands, 5, degrees)
+}
+
+test "stretches are numbered from a pin that's at the frame's start, give or take rounding" {
+  (y, gaps) = each((0.0, [2, 6]), (-1e-14, [2, 6]), (-1e-6, [6, 2]))
+  expect weave(ring(), 1, :own, [point(0.0, 30.0), point(30.0, y)]).gaps == gaps
+}
+
+test "a pin that isn't finite is refused" {
+  pin = each(point(F64.nan(), 0.0), point(1.0, -F64.infinity()))
+  expect refusal(() => weave(ring(), 1, :own, [point(1.0, 1.0), pin]))
+    == "the pin at ({pin.x}, {pin.y}) isn't finite"
+}
+
+test "a pinned band is held to max_points" {
+  expect pinned_border(
+    each(Petals.count(Int.max_value()), :spacing(1e-300), :spacing(5e-17))
+  ) fails :too_many_points(10_000_000)
+
+  (size, pins) = (pinned_border(:count(72)).strands.flatten().size, corners(140.5, 97.0))
+  expect Band.weave(gears(), border(), 3, 0.01, size, :count(72), pins) succeeds
+  expect Band.weave(gears(), border(), 3, 0.01, size - 1, :count(72), pins) fails :too_many_points(
+    _
+  )
+}
