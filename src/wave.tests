@@ -49,3 +49,16 @@ test "a circle has nothing to unroll" {
 test "a wave stops at max_points" {
   expect wave_of([(1.0, 1), (0.5, each(5, 1 << 62))], 1e-9, 1000) fails :too_many_points(1000)
 }
+
+test "a line moves on as many gaps whatever the count, even if it goes through the center" (
+  degrees: [u8; 2],
+) {
+  arms = [(1, degrees[0]), (each(-1, 2, -4, -7), degrees[1])].map(((speed, start)) => {
+    Arm { length: 1.0, speed: Ratio(speed), start_degrees: F64(start) * 5 }
+  })
+
+  (curve, count) = (Curve(arms), each(1, 1000))
+  lap = Point { ..size, x: size.x * F64(curve.petals) / F64(count) }
+  wave = Wave(curve, count, lap, 0.01, 10_000_000, each(Anchor.all))
+  expect wave.route.advance == Wave(curve, curve.petals, size, 0.01, 10_000_000).route.advance
+}

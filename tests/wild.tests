@@ -1,6 +1,8 @@
 // Any numbers at all are either refused or give a finite answer, and never a panic or a hang.
 
-import guilloche { Arm, Band, Curve, Frame, Gears, Outline, Point, Problem, Ratio, Stage, Track }
+import guilloche {
+  Arm, Band, Curve, Frame, Gears, Outline, Petals, Point, Problem, Ratio, Stage, Track,
+}
 import ./model { filled_in, pair, point, stay_between }
 
 fn is_drawable(polyline: [Point]) -> Bool {
@@ -11,7 +13,14 @@ fn draws_or_refuses(curve: Curve, tolerance: F64) -> Bool {
   frame = Frame.around(Outline.circle(1.0, 5), Outline.circle(3.0, 7))
   traced: List<List<Point>> = ([curve.trace(tolerance, max_points: 2000)]) catch _ { [] }
   band = Band.weave(curve, frame, 2, tolerance, max_points: 4000) catch _ { Band { strands: [] } }
-  (traced + band.strands).all(polyline => is_drawable(polyline))
+  pinned = Band.weave(curve, frame, 1, tolerance, 4000, :count(3), [
+    point(1.0, 2.0),
+    point(0.0, 0.0),
+  ]) catch _ {
+    Band { strands: [] }
+  }
+
+  (traced + band.strands + pinned.strands).all(polyline => is_drawable(polyline))
 }
 
 test "any arms" (given: [(F64, Int, Int, F64)], tolerance: F64) {
@@ -64,6 +73,39 @@ test "outlines of any size, anywhere" (
 
   band = Band.weave(pair(:inside(5), 2, 1.0).curve(), frame, 1, frame.width)
   expect is_drawable(band.strands[0])
+
+  pins = outer.points + [center, point(F64.max_value(), 0.0)]
+  pinned = Band.weave(
+    pair(:inside(5), 2, 1.0).curve(),
+    frame,
+    1,
+    frame.width,
+    petals: :count(15),
+    pins: pins,
+  )
+  expect is_drawable(pinned.strands[0])
+}
+
+test "any petals and pins" (petals: Petals, given: [(F64, F64)]) {
+  (inner, outer) = (Outline.rectangle(30.0, 10.0, 4.0, 2), Outline.rectangle(40.0, 20.0, 0.0, 2))
+  (curve, frame) = (pair(:inside(5), 2, 3.0).curve(), Frame.point_to_point(inner, outer))
+  pins = given.map(((x, y)) => point(x, y))
+  band = Band.weave(
+    curve,
+    frame,
+    2,
+    0.1,
+    20_000,
+    each(petals, :spacing(20.0)),
+    each(pins, pins.filter(pin => pin.is_finite())),
+  ) catch problem {
+    expect problem != :impossible_shape
+    return
+  }
+
+  expect band.strands.all(
+    strand => is_drawable(strand) and stay_between(filled_in(strand), inner, outer)
+  )
 }
 
 fn is_finite_or_refused(make: fn() -> List<Point> fails Problem) -> Bool {
