@@ -13,7 +13,10 @@ fn border() -> Band {
     Outline.rectangle(249.0, 162.0, 10.0),
     Outline.rectangle(281.0, 194.0, 26.0),
   )
-  Band.weave(gears.curve(), frame, 6, tolerance)
+
+  // A pin at each corner makes all four alike.
+  corners = Outline.rectangle(281.0, 194.0).points
+  Band.weave(gears.curve(), frame, 6, tolerance, petals: :spacing(24.0), pins: corners)
 }
 
 // Three bands, each of which shares an outline with the next.
