@@ -23,6 +23,20 @@ fn joins_quickly(corners: Int, degrees: F64) {
   }
 }
 
+// Likewise, unless each pin is compared with every side, or each stretch with all the rest.
+fn pins_quickly(sides: Int) {
+  start = Clock.monotonic()
+  outer = Outline.circle(30.0, sides)
+  frame = Frame.around(Outline.circle(20.0, sides), outer)
+  curve = Gears { stages: [Stage { track: :inside(96), wheel: 36, pen_offset: 20.0 }] }.curve()
+  band = Band.weave(curve, frame, 1, 0.1, petals: :count(sides + sides / 2), pins: outer.points)
+  if band.gaps != List.filled_by(sides, i => if i < sides / 2 { 2 } else { 1 }) {
+    panic("ties among {sides} stretches didn't go to the first")
+  }
+
+  if Clock.monotonic() - start > 20s { panic("slow to pin {sides} points") }
+}
+
 fn main() {
   stages: List<Stage> = [
     Stage { track: :inside(150), wheel: 97, pen_offset: 10.0 },
@@ -51,6 +65,8 @@ fn main() {
   for (corners, degrees) in [(3, 0.0), (3, 90.0), (4, 45.0), (4, 0.0), (4, 17.0), (1000, 0.0)] {
     joins_quickly(corners, degrees)
   }
+
+  pins_quickly(200_000)
 
   // A track of 997 takes the 996 smaller wheels inside it, and the 999 others outside.
   teeth = List.filled_by(1000, i => i + 1)

@@ -36,6 +36,14 @@ fn main() {
     panic("a band with a larger max_points gave only {woven} points")
   }
 
+  // Either copy would fit by itself.
+  refuses(
+    "two copies of 300,000 petals",
+    () => points_in(Band.weave(simple, frame, 2, 0.01, petals: :count(300_000))),
+  )
+  most = points_in(Band.weave(simple, frame, 1, 0.01, petals: :count(499_000)))
+  if most < 9_900_000 { panic("499,000 petals gave only {most} points") }
+
   gives("a circle", Outline.circle(10.0, 10_000_000).points.size, 10_000_000)
   gives("a scalloped outline", Outline.scalloped(45.0, 3.0, 1_000_000, 10).points.size, 10_000_000)
   gives("a rectangle", Outline.rectangle(40.0, 20.0, 5.0, 2_499_999).points.size, 10_000_000)
