@@ -40,6 +40,14 @@ pub fn Band.weave(
 
   claim if succeeds { result.strands.sum(strand => strand.size) <= max_points }
 
+  claim if succeeds {
+    result.gaps.size >= 1 and every count in result.gaps { count >= 1 }
+  }
+
+  claim if succeeds { result.gaps.size <= max(pins.size, 1) }
+  claim if succeeds and petals is :count(count) { result.gaps.sum() == count }
+  claim if succeeds and petals is :own { result.gaps.sum() == curve.petals }
+
   if copies < 1 { fail :too_few_copies(copies) }
   layout = Layout.of(frame, pins, petals, curve.petals, most_petals(curve, max_points))
     else fail :too_many_points(max_points)
@@ -56,23 +64,48 @@ pub fn Band.weave(
   // Half of the tolerance is for unrolling the curve, and half for bending it round the frame.
   size = Point { x: lap, y: frame.width }
   wave = Wave(curve, layout.petals(), size, tolerance / 2, max_points, anchor)
-  strands_per_copy = wave.route.strands()
+  strands = draw_copies(wave, pinned else frame, copies, tolerance / 2, max_points)
+    else fail :too_many_points(max_points)
+  Band { strands, strands_per_copy: wave.route.strands(), gaps: layout.gaps }
+}
+
+// Returns none if the strands come to more than max_points.
+fn draw_copies(
+  wave: Wave,
+  frame: Frame,
+  copies: Int,
+  tolerance: F64,
+  max_points: Int,
+) -> List<List<Point>>? {
+  require copies >= 1, max_points >= 0
+  claim if result is some(strands) {
+    strands.size == copies * wave.route.strands()
+      and strands.sum(strand => strand.size) <= max_points
+      and every strand in strands { plane.is_closed(strand) }
+  }
+
   var strands = List<List<Point>>(), room = max_points
   for i in 0..copies {
     shift = F64(i) / F64(copies) / F64(wave.route.petals)
-    for number in 0..strands_per_copy {
-      strand = (pinned else frame).fit(wave.spots(number, shift), tolerance / 2, room)
-        else fail :too_many_points(max_points)
+    for number in 0..wave.route.strands() {
+      strand = try frame.fit(wave.spots(number, shift), tolerance, room)
       room -= strand.size
       strands.push(strand)
     }
   }
 
-  Band { strands, strands_per_copy, gaps: layout.gaps }
+  strands
 }
 
-pub proof fn weave_is_limited_by_default(curve: Curve, frame: Frame, copies: Int, tolerance: F64) {
-  claim if Band.weave(curve, frame, copies, tolerance) returns band {
+pub proof fn weave_is_limited_by_default(
+  curve: Curve,
+  frame: Frame,
+  copies: Int,
+  tolerance: F64,
+  petals: Petals,
+  pins: [Point],
+) {
+  claim if Band.weave(curve, frame, copies, tolerance, petals: petals, pins: pins) returns band {
     band.strands.sum(strand => strand.size) <= 10_000_000
   }
 }

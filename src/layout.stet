@@ -15,6 +15,16 @@ pub data Layout { places: List<F64>, lengths: List<F64>, gaps: List<Int> }
 // Returns none if there would be more than `most` petals.
 pub fn Layout.of(frame: Frame, pins: [Point], petals: Petals, own: Int, most: Int) -> Layout?
     fails Problem {
+  claim if succeeds and result is some(layout) {
+    1 <= layout.gaps.size <= max(pins.size, 1)
+      and (every count in layout.gaps { count >= 1 })
+      and match petals {
+        :own => layout.gaps.sum() == own
+        :count(count) => layout.gaps.sum() == count
+        :spacing(_) => true
+      }
+  }
+
   places = rim.places(frame, pins)
   lengths = stretch_lengths(places, frame.length)
   gaps = match petals {
@@ -41,6 +51,8 @@ fn stretch_lengths(places: [F64], lap: F64) -> List<F64> {
 
 // Each stretch gets one gap, and the rest go in turn to the one whose gaps are widest.
 fn gaps_by_count(lengths: [F64], slack: F64, count: Int, most: Int) -> List<Int>? fails Problem {
+  claim if succeeds and result is some(gaps) { fills(gaps, lengths) and gaps.sum() == count }
+
   if count < 1 { fail :too_few_petals(count) }
   if count < lengths.size { fail :fewer_petals_than_stretches(count, lengths.size) }
   if count > most { return none }
@@ -81,6 +93,8 @@ fn pop_widest(edit waiting: Heap<Gap>) -> List<Int> {
 // Rounds each stretch by itself. A length that's within `slack` of a half is rounded up too.
 fn gaps_by_spacing(lengths: [F64], slack: F64, spacing: F64, most: Int) -> List<Int>?
     fails Problem {
+  claim if succeeds and result is some(gaps) { fills(gaps, lengths) }
+
   if not (spacing > 0.0 and spacing.is_finite()) { fail :impossible_spacing(spacing) }
 
   var gaps = List<Int>(), room = most
@@ -92,4 +106,9 @@ fn gaps_by_spacing(lengths: [F64], slack: F64, spacing: F64, most: Int) -> List<
   }
 
   gaps
+}
+
+// Every stretch has a gap.
+spec fn fills(gaps: [Int], lengths: [F64]) -> Bool {
+  gaps.size == lengths.size and every count in gaps { count >= 1 }
 }

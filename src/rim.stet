@@ -6,6 +6,8 @@ import ./problem { Problem }
 
 // The pins' places in order, each once. One that's within rounding of the end is at the start.
 pub fn places(frame: Frame, pins: [Point]) -> List<F64> fails Problem {
+  claim if succeeds { result.size <= pins.size }
+
   if pins.first_where(pin => not pin.is_finite()) is some(pin) { fail :pin_not_finite(pin) }
   if pins.is_empty() { return [] }
 
