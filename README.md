@@ -33,6 +33,31 @@ fn main() {
 }
 ```
 
+A band can have any number of petals, so the gears need only choose its pattern. This border has a petal about every 12 units, and one pinned to each corner.
+
+```stet
+import local/guilloche { Band, Frame, Gears, Outline, Point, Stage }
+
+fn main() {
+  curve = Gears { stages: [Stage { track: :inside(96), wheel: 36, pen_offset: 20.0 }] }.curve()
+  frame = Frame.point_to_point(
+    Outline.rectangle(249.0, 162.0, 10.0),
+    Outline.rectangle(281.0, 194.0, 26.0),
+  )
+
+  (x, y) = (140.5, 97.0)
+  corners = [Point { x, y }, Point { x: -x, y }, Point { x: -x, y: -y }, Point { x, y: -y }]
+  border = Band.weave(curve, frame, 3, 0.01, petals: :spacing(12.0), pins: corners)
+  Console.print("{border.gaps}")  // [21, 14, 21, 14]
+
+  // With 72 petals, a line closes after 24 of them, so each copy takes three strands.
+  band = Band.weave(curve, frame, 3, 0.01, petals: :count(72), pins: corners)
+  for strands in band.strands.chunks(band.strands_per_copy) {
+    Console.print("{strands.size} strands in one color")  // 3 strands in one color, three times
+  }
+}
+```
+
 demo/main.stet draws a whole certificate: `stet run demo/main.stet > certificate.svg`.
 
 ## The calls
@@ -50,13 +75,23 @@ demo/main.stet draws a whole certificate: `stet run demo/main.stet > certificate
 | `Frame.point_to_point(inner, outer)` | The same, crossed from each inner point to the same-numbered outer one. Use it for borders, such as two rectangles. They need equally many points, except that one may have a single extra point at its end that repeats its first. |
 | `frame.point_at(along, across)` | A point in that space, by fractions of its length and width. |
 | `Band.weave(curve, frame, copies, tolerance)` | Evenly shifted copies. The curve's angle runs along the frame, and its radius is stretched across it. |
+| `Band.weave(…, petals: :count(n))` or `:spacing(length)` | The same pattern, squeezed or stretched to that many petals in each copy, or to gaps of about that length. A gap is the distance along the frame from one petal to the next. |
+| `Band.weave(…, pins: points)` | A band whose first copy has a petal's tip at each pin. |
+| `band.strands`, `.strands_per_copy`, `.gaps` | Closed polylines, copy by copy; how many of them make up a copy; and the number of gaps in each stretch between pins, or without pins the one count. |
 
 Lengths are in any one unit. Angles are in degrees, from the x axis toward the y axis. Bad input fails with a `Problem`, which prints as a sentence.
+
+## Petals and pins
+
+- A pin's place is the nearest point of the outer outline, or the first along the frame on a tie. Where the frame lingers on that point, as at a sharp corner round a rounded one, it's the middle of that run. Pins at one place count as one.
+- Pins cut the frame into stretches, numbered from the first pin at or after its start. Each has a whole number of equal gaps. Without pins there's one stretch, and the curve's angle 0 is at the frame's start.
+- With a spacing, each stretch gets the nearest number of gaps, with halves up, and at least 1.
+- With a count, which is the curve's own by default, each stretch gets one gap. The rest go in turn to the stretch whose gaps are widest, the first on a tie. A count below the number of stretches is refused.
 
 ## Limits
 
 A few nested gears can take billions of turns to close, so sizes are limited. A point takes 16 bytes, and a few million take a second or two.
-- `curve.trace` and `Band.weave` fail with `too_many_points` rather than make more than `max_points`. That's 10,000,000 unless you pass another number, smaller or larger. A band's strands count together.
+- `curve.trace` and `Band.weave` fail with `too_many_points` rather than make more than `max_points`. That's 10,000,000 unless you pass another number, smaller or larger. A band's strands count together, whatever its count or spacing.
 - `Outline.circle`, `.ellipse`, `.scalloped` and `.rectangle` fail at once with `outline_too_large` rather than make more than 10,000,000 points. An outline of your own points has no limit, and a frame takes outlines of any size.
 - A curve that's too long to trace still gives its period, symmetry and `point_at`.
 
@@ -70,7 +105,9 @@ These hold whenever the call gives an answer. That good input gets one is only t
 - Those two proofs stop at arms that share a speed. Whether they cancel is decided in floating point, and is only tested. It's still proved that every other arm makes whole turns and keeps the symmetry, and that the period is no longer than if nothing canceled.
 - **Suggestions** are exactly the pairs that the kit can build whose teeth first line up again after the petals asked for, with the fewest laps first. That each is listed once is only tested. A kit is refused only if a gear has fewer than one tooth.
 - **A suggestion's curve** has those petals as its symmetry, and those laps as its period, for any pen offset and `radius_per_tooth` but 0.
-- **A traced polyline,** and each strand of a band, ends on its first point. Neither a polyline nor a band exceeds `max_points`, and a band has as many strands as were asked for.
+- **A traced polyline,** and each strand of a band, ends on its first point. Neither a polyline nor a band exceeds `max_points`, and a band has `strands_per_copy` strands, at least one, for each copy that was asked for.
+- **A band's `gaps`** are each at least 1, and there are no more stretches than pins, or just one without any. Unless you gave a spacing, they add up to your count, or to the curve's own. Which stretch gets how many is only tested.
+- **The order in which strands take their petals** brings each strand back to its first, and takes every petal once. That the points follow that order is only tested.
 - **Sizes.** Without `max_points`, neither a polyline nor a band has more than 10,000,000 points. Nor has a circle, an ellipse, a scalloped outline or a rectangle, each of which has just the number of points that its sides call for. The memory that's used on the way isn't proved.
 
 The proofs are about speeds, periods and counts. None says where a point is.
@@ -83,4 +120,6 @@ All the floating-point geometry is tested against plain models, on generated and
 - Outlines have their shapes, and a frame is spaced by distance. Outlines that touch, cross or fold are refused. Closing either outline, or both, leaves a frame as it was. NOTES.md has the exceptions, which take an outline that ends on its first point twice.
 - A band's copies are evenly shifted, drawn once, reach both outlines and stay between them, segments as well as points.
 - A band's tolerance is an aim. Each strand is tested to be within twice its value of the true fitted curve, and that curve of it. Strands are also tested to reach the tips of hairpins, and to follow a pen that grazes its center. A run along the inner outline, where the pen goes through its center, is tested for its length.
+- With any count, spacing or pins, each copy has its curve's petal once in every gap, to within twice the tolerance, and the first copy has a tip at every pin. Pins' places are tested against a search of every side, and halves and ties against exact arithmetic.
+- Without pins, a band with its curve's own count is the same to the last bit as before petals could be chosen. Two such bands are kept as fingerprints.
 - Tracing and weaving come to an end, and don't panic. Some indexes and sums are checked at run time.
