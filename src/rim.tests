@@ -1,4 +1,3 @@
-import arrays
 import ./outline { Outline }
 import ./plane { direction, distance_to_chord, origin }
 
@@ -48,15 +47,14 @@ test "a pin may be any distance away" {
   expect are_near(places(ring(), [point(0.0, far), point(-far, -far)]), [0.25, 0.625])
 }
 
+fn restarted(shape: Outline, skipped: Int, turn: Point) -> Outline {
+  Outline { points: (shape.points[skipped..] + shape.points[..skipped]).map(p => p.rotate(turn)) }
+}
+
 test "a place is in the middle of a run, wherever in that run the frame starts" (degrees: u8) {
   (skipped, turn) = (each(0..=4), direction(F64(degrees) / 360))
-  [inner, outer] = arrays.map(
-    [Outline.rectangle(30.0, 10.0, 4.0, 4), Outline.rectangle(40.0, 20.0, 0.0, 4)],
-    shape => Outline {
-      points: (shape.points[skipped..] + shape.points[..skipped]).map(p => p.rotate(turn)),
-    },
-  )
-
+  inner = restarted(Outline.rectangle(30.0, 10.0, 4.0, 4), skipped, turn)
+  outer = restarted(Outline.rectangle(40.0, 20.0, 0.0, 4), skipped, turn)
   frame = Frame.point_to_point(inner, outer)
   found = places(
     frame,
