@@ -16,6 +16,8 @@ None.
 10. Each copy has exactly the petals that I asked for, each drawn once.
 11. The first copy has a tip at every pin, within twice the tolerance.
 12. Without pins, a band with the curve's own count is the same, point for point, whether or not I give that count.
+13. Each point of a stretched curve is the original's at the same turn of the drive, with its distances from the center along x and y multiplied by the factors, give or take rounding.
+14. A curve that I don't stretch, or stretch by 1 and 1, keeps its trace and its bands, point for point.
 
 ## Other rules
 - A stage's `laps` says how fast its wheel goes round, since tooth counts only fix how it spins as it rolls. By default, that's one lap of its track for each turn of the drive.
@@ -25,6 +27,9 @@ None.
 - A pen that never moves is refused.
 - A pen that swings along one line or arc, as on the rim of a wheel half its ring's size, is traced there and back, since that's one period.
 - A petal is one repeat of the symmetry, whether it looks like a loop, a point or a bump.
+- A stretched curve has the symmetry of its new shape. Equal factors keep the order. Unequal ones make it 2 if it was even or a circle, and otherwise 1, unless they undo an oval that the arms drew, as when an ellipse becomes a circle. Factors that differ only by rounding count as equal.
+- So an oval has one or two petals, however many loops it shows, and those are what a band's copies, count, spacing and pins go by.
+- A stretched curve's reach is its arms' reach times the larger factor, after multiplying all its stretches. It's too large if its turning arms would be, at that many times their length, and that length also sets its finest tolerance. No stretch is refused for making a curve too small.
 - A wheel inside a ring needs fewer teeth than the ring. Nothing else is checked for collisions, and a pen may be beyond its wheel's rim.
 - A negative length or pen offset points the opposite way.
 - Speeds and periods whose exact arithmetic doesn't fit in 64 bits are refused, and never rounded.
