@@ -41,3 +41,12 @@ pub fn refusal(make: fn() -> Band fails Problem) -> Text {
   _ = make() catch problem { return "{problem}" }
   "it wasn't refused"
 }
+
+pub fn fingerprint(polylines: [List<Point>]) -> u64 {
+  var hash = u64(0)
+  for p in polylines.flatten() {
+    hash = (hash *% 1_000_003 +% p.x.bits()) *% 1_000_003 +% p.y.bits()
+  }
+
+  hash
+}

@@ -1,5 +1,5 @@
 import guilloche { Band, Curve, Frame, Outline, Petals }
-import ./cases { border, gears, has_even_tips, refusal, ring, strands_of, tips, weave }
+import ./cases { border, fingerprint, gears, has_even_tips, refusal, ring, strands_of, tips, weave }
 import ./model { arm, pair, placed, point, stay_near, turned }
 
 test "two copies of 20 petals are a strand each, and share out the gap" {
@@ -33,15 +33,6 @@ test "a curve that never goes round its center has a strand for each petal" {
   }
 }
 
-fn fingerprint(band: Band) -> u64 {
-  var hash = u64(0)
-  for p in band.strands.flatten() {
-    hash = (hash *% 1_000_003 +% p.x.bits()) *% 1_000_003 +% p.y.bits()
-  }
-
-  hash
-}
-
 // The fingerprints were taken before petals could be chosen. At 60, the pen goes through its
 // center.
 test "a band with the curve's own count hasn't changed by a bit, whether or not that's given" {
@@ -49,7 +40,7 @@ test "a band with the curve's own count hasn't changed by a bit, whether or not 
     each((20.0, u64(17_433_850_044_613_515_471)), (60.0, u64(3_846_198_044_972_295_029)))
   curve = pair(:inside(96), 36, pen_offset).curve()
   band = Band.weave(curve, ring(), 2, 0.01)
-  expect fingerprint(band) == expected and band.gaps == [8] and band.strands_per_copy == 1
+  expect fingerprint(band.strands) == expected and band.gaps == [8] and band.strands_per_copy == 1
   expect Band.weave(curve, ring(), 2, 0.01, petals: each(Petals.own, :count(8), :spacing(20.0)))
     == band
 }
