@@ -10,6 +10,7 @@ import ./motion { Motion, Rotor }
 import ./plane { Point, direction, origin, point_limit }
 import ./problem { Problem }
 import ./ratio { Ratio }
+import ./scale { Scale, unscaled }
 
 // An arm turns about the tip of the one before it. Its speed is in turns for each turn of the
 // drive. Both speed and angle are measured against the paper, so the order of arms doesn't matter.
@@ -31,13 +32,36 @@ pub type Curve {
   internal stride: Int,    // Each petal is drawn stride/petals of a turn on from the last.
   internal rounding: F64,  // A bound on the rounding error in a traced point.
   internal noise: F64,     // The same for a point of the motion, which the center doesn't affect.
+  // What it was made from, so that another stretch can start afresh.
+  arms: List<Arm>,
+  scaling: Scale,
 } where 0 <= stride < petals
 
 pub fn Curve.new(arms: [Arm]) -> Curve fails Problem {
   claim if succeeds { is_period_of(result.period, arms) }
   claim if succeeds { is_symmetry_of(result.symmetry, result.period, arms) }
 
-  total_length = arms.sum(arm => arm.length.abs())
+  Curve.scaled(arms, unscaled)
+}
+
+// The curve whose points are `x` times as far from the center along x, and `y` times as far along
+// y, at the same turns of the drive. Unequal factors usually leave it just one or two petals.
+pub fn Curve.stretched(self, x: F64, y: F64) -> Curve fails Problem {
+  Curve.scaled(@arms, @scaling.times(x, y))
+}
+
+fn Curve.scaled(arms: [Arm], scaling: Scale) -> Curve fails Problem {
+  claim if succeeds { is_period_of(result.period, arms) }
+  claim if succeeds and scaling.is_uniform() {
+    is_symmetry_of(result.symmetry, result.period, arms)
+  }
+
+  // For the curve's size and its rounding, a turning arm counts as the longest that it gets.
+  longest = arms.map(arm => {
+    if arm.speed == ratio.zero { arm } else { Arm { ..arm, length: scaling.longest(arm.length) } }
+  })
+
+  total_length = longest.sum(arm => arm.length.abs())
   if not (2 * total_length).is_finite() { fail :not_finite }
   if not arms.all(arm => arm.start_degrees.is_finite()) { fail :not_finite }
 
@@ -51,31 +75,38 @@ pub fn Curve.new(arms: [Arm]) -> Curve fails Problem {
   }
 
   closure = Closure.of(speeds)
-  order = closure.symmetry_order()
+  own_order = closure.symmetry_order()
   proof period_carries_over(arms, speeds, closure)
-  proof symmetry_carries_over(arms, speeds, closure, order)
+  proof symmetry_carries_over(arms, speeds, closure, own_order)
+
+  // Half a turn is the only one that does the same before and after an unequal stretch.
+  order = if scaling.is_uniform() { own_order } else { own_order.gcd(2) }
   petals = max(order, 1)
   starts = tips.values()
-  reach = starts.sum(tip => tip.x.hypot(tip.y))
+  own_reach = starts.sum(tip => tip.x.hypot(tip.y))
+  reach = scaling.longest(own_reach)
   rotors = List.filled_by(starts.size, i => {
-    Rotor { start: starts[i] / reach, turns: F64(closure.cycles[i]) / F64(petals) }
+    Rotor { start: starts[i] / own_reach, turns: F64(closure.cycles[i]) / F64(petals) }
   })
 
   // An angle's rounding error grows with the turns that have been made.
   travel = rotors.sum(rotor => rotor.start.length() * tau * rotor.turns.abs())
-  in_angles = 4 * F64.epsilon() * travel * reach + F64.smallest_normal()
-  turning = arms.filter(arm => arm.speed != ratio.zero)
+  underflow = max(F64.smallest_normal(), scaling.longest(F64.smallest_normal()))
+  in_angles = 4 * F64.epsilon() * travel * reach + underflow
+  turning = longest.filter(arm => arm.speed != ratio.zero)
 
   Curve {
     period: closure.period,
     symmetry: if order == 0 { :circle } else { :order(order) },
     center,
     reach,
-    motion: Motion { rotors },
+    motion: Motion { rotors, aspect: scaling.aspect() },
     petals,
     stride: closure.cycles[0].floor_mod(petals),
-    rounding: 2 * rounding_of_sum(arms) + in_angles,
-    noise: (2 * rounding_of_sum(turning) + in_angles) / reach,
+    rounding: 2 * rounding_of_sum(longest) + in_angles + scaling.noise() * reach,
+    noise: (2 * rounding_of_sum(turning) + in_angles) / reach + scaling.noise(),
+    arms,
+    scaling,
   }
 }
 

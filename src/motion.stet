@@ -8,12 +8,13 @@ pub data Rotor { start: Point, turns: F64 }
 
 fn Rotor.at(self, time: F64) -> Point { @start.rotate(direction(@turns * time)) }
 
-pub data Motion { rotors: List<Rotor> }
+// The sum's x and y are multiplied by those of `aspect`, which are at most 1.
+pub data Motion { rotors: List<Rotor>, aspect: Point = Point { x: 1.0, y: 1.0 } }
 
 pub fn Motion.position(self, time: F64) -> Point {
   var sum = origin
   for rotor in @rotors { sum += rotor.at(time) }
-  sum
+  sum.times(@aspect)
 }
 
 pub fn Motion.fastest_turns(self) -> F64 {
@@ -23,7 +24,7 @@ pub fn Motion.fastest_turns(self) -> F64 {
 fn Motion.acceleration(self, time: F64) -> Point {
   var sum = origin
   for rotor in @rotors { sum -= rotor.at(time) * (tau * rotor.turns).powi(2) }
-  sum
+  sum.times(@aspect)
 }
 
 // The acceleration never changes faster than this.
@@ -36,8 +37,10 @@ pub data Sample { time: F64, point: Point }
 pub fn Motion.sample_at(self, time: F64) -> Sample { Sample { time, point: @position(time) } }
 
 // Whether the pen is getting further from the origin. Each rotor's tip moves square to the rotor.
+// The aspect squeezes that velocity too, which in a dot product is the same as squeezing the point.
 pub fn Motion.moves_outward(self, sample: Sample) -> Bool {
-  @rotors.sum(rotor => rotor.at(sample.time).cross(sample.point) * rotor.turns) > 0.0
+  outward = sample.point.times(@aspect)
+  @rotors.sum(rotor => rotor.at(sample.time).cross(outward) * rotor.turns) > 0.0
 }
 
 // However loose the tolerance, a circle doesn't collapse to a line or a dot.

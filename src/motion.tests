@@ -23,8 +23,9 @@ test "an arc is never further from its chord than the bound says" (
     Rotor { start: Point { x: F64(x), y: F64(y) }, turns: F64(turns) / 10 }
   })
 
+  (x, y) = each((1.0, 1.0), (1.0, 0.5), (0.02, 1.0))
   for i in 0..50 {
-    expect bound_holds(Motion { rotors }, F64(i) / 50, 1.0.ldexp(-halvings))
+    expect bound_holds(Motion { rotors, aspect: Point { x, y } }, F64(i) / 50, 1.0.ldexp(-halvings))
   }
 }
 

@@ -23,6 +23,7 @@ pub type Problem =
   | impossible_spacing(F64)
   | pin_not_finite(Point)
   | fewer_petals_than_stretches(Int, Int)
+  | impossible_factor(F64)
 
 pub Problem is Shown {
   fn text(self) -> Text {
@@ -52,6 +53,8 @@ pub Problem is Shown {
         "a spacing has to be finite and above 0, and can't be {spacing}"
       :pin_not_finite(p) => "the pin at ({p.x}, {p.y}) isn't finite"
       :fewer_petals_than_stretches(count, stretches) => "a count of {count} is too few for {stretches} stretches between pins, which need a petal each"
+      :impossible_factor(factor) =>
+        "a factor to stretch by has to be finite and above 0, and can't be {factor}"
     }
   }
 }
