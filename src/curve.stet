@@ -78,11 +78,17 @@ fn Curve.scaled(arms: [Arm], scaling: Scale) -> Curve fails Problem {
   own_order = closure.symmetry_order()
   proof period_carries_over(arms, speeds, closure)
   proof symmetry_carries_over(arms, speeds, closure, own_order)
-
-  // Half a turn is the only one that does the same before and after an unequal stretch.
-  order = if scaling.is_uniform() { own_order } else { own_order.gcd(2) }
-  petals = max(order, 1)
   starts = tips.values()
+  (order, cycles) = if scaling.is_uniform() {
+    (own_order, closure.cycles[0])
+  } else if scaling.circles(starts, closure.cycles) is some(circles) {
+    (Closure { ..closure, cycles: circles }.symmetry_order(), circles[0])
+  } else {
+    // Half a turn is the only one that carries an ellipse onto itself.
+    (own_order.gcd(2), closure.cycles[0])
+  }
+
+  petals = max(order, 1)
   own_reach = starts.sum(tip => tip.x.hypot(tip.y))
   reach = scaling.longest(own_reach)
   rotors = List.filled_by(starts.size, i => {
@@ -102,7 +108,7 @@ fn Curve.scaled(arms: [Arm], scaling: Scale) -> Curve fails Problem {
     reach,
     motion: Motion { rotors, aspect: scaling.aspect() },
     petals,
-    stride: closure.cycles[0].floor_mod(petals),
+    stride: cycles.floor_mod(petals),
     rounding: 2 * rounding_of_sum(longest) + in_angles + scaling.noise() * reach,
     noise: (2 * rounding_of_sum(turning) + in_angles) / reach + scaling.noise(),
     arms,

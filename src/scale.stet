@@ -2,6 +2,7 @@
 
 import ./plane { Point }
 import ./problem { Problem }
+import ./ratio { Whole }
 
 pub type Scale { x: Factor, y: Factor }
 
@@ -30,6 +31,34 @@ const slack = 16 * F64.epsilon()
 
 // Whether it keeps a curve's shape.
 pub fn Scale.is_uniform(self) -> Bool { @x.over(@y).is_near(1.0, slack) }
+
+// Two arms that turn equally fast in opposite ways draw an ellipse, which a stretch may make into a
+// circle, the path of a single arm. If that's so for all these arms, this gives the cycles that
+// each one's circle makes.
+pub fn Scale.circles(self, starts: [Point], cycles: [Whole]) -> List<Whole>? {
+  claim if result is some(circles) { circles.size == cycles.size }
+
+  (x, y) = (@aspect().x, @aspect().y)
+  start_of = Map.of_pairs(List.filled_by(cycles.size, i => (cycles[i], starts[i])))
+  var circles = List<Whole>()
+  for i, turns in cycles {
+    (start, other) = (starts[i], try start_of.get(-turns))
+
+    // The pair is a swing along x plus one along y, and each of those is two arms again.
+    mirrored = Point { x: other.x, y: -other.y }
+    (along_x, along_y) = ((start + mirrored) * (x / 2), (start - mirrored) * (y / 2))
+    rounding = slack * (size(start) + size(other))
+    goes_forward = size(along_x + along_y) > rounding
+    goes_back = size(along_x - along_y) > rounding
+    if goes_forward == goes_back { return none }
+    circles.push(if goes_forward { turns } else { -turns })
+  }
+
+  circles
+}
+
+// An arm's length may be too large or too small to square.
+fn size(arm: Point) -> F64 { arm.x.hypot(arm.y) }
 
 // What it adds to a point's rounding error, in units of the reach. Most of that is from copying a
 // petal whose symmetry only holds to within the slack.

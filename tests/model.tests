@@ -25,6 +25,26 @@ pub fn pen_at(arms: [Arm], turns: F64) -> Point {
   pen
 }
 
+// Arms that draw the stretched curve. Each turning arm is shared out with its mirror image in the x
+// axis, so that the two add up along x and work against each other along y.
+pub fn stretched(arms: [Arm], x: F64, y: F64) -> List<Arm> {
+  var shares = arms.filter(arm => arm.speed.numerator == 0)
+  for arm in arms.filter(arm => arm.speed.numerator != 0) {
+    shares.push(Arm { ..arm, length: arm.length * (x + y) / 2 })
+    shares.push(Arm {
+      length: arm.length * (x - y) / 2,
+      speed: Ratio(-arm.speed.numerator, arm.speed.denominator),
+      start_degrees: -arm.start_degrees,
+    })
+  }
+
+  shares
+}
+
+pub type Tenths = Int where 1 <= it <= 30
+
+pub fn factors(tenths: [Tenths; 2]) -> (F64, F64) { (F64(tenths[0]) / 10, F64(tenths[1]) / 10) }
+
 pub type Numerator = Int where -9 <= it <= 9
 pub type Denominator = Int where 1 <= it <= 3
 pub type Length = Int where 0 <= it <= 20

@@ -1,6 +1,8 @@
-import guilloche { Band, Curve, Ratio }
+import guilloche { Arm, Band, Curve, Ratio }
 import ./cases { fingerprint, gears, ring }
-import ./model { arm, distance, pair, point, stay_near, turned }
+import ./model {
+  SmallArm, Tenths, arm, arms_of, distance, factors, pair, point, stay_near, stretched, turned,
+}
 
 fn seal() -> Curve { pair(:outside(96), 48, 20.0).curve() }
 
@@ -108,6 +110,32 @@ test "a circle becomes an ellipse, which can be woven" {
   expect circle.stretched(2.0, 1.0).symmetry == :order(2)
   expect Band.weave(circle.stretched(2.0, 1.0), ring(), 1, 0.01).gaps == [2]
   expect Band.weave(circle.stretched(2.0, 2.0), ring(), 1, 0.01) fails :curve_is_a_circle
+}
+
+test "an ellipse that becomes a circle is called one" {
+  circle = Curve([arm(each(3.0, 1.0 / 3), 1), arm(1.0, -1)]).stretched(1.0, 2.0)
+  expect circle.symmetry == :circle
+  expect Band.weave(circle, ring(), 1, 0.01) fails :curve_is_a_circle
+  expect circle.stretched(1.0, 1.0 + 1e-12).symmetry == :order(2)
+}
+
+test "undoing an oval that arms drew brings back its symmetry" (
+  others: [SmallArm; 3],
+  tenths: [Tenths; 2],
+) {
+  (x, y) = factors(tenths)
+  arms: List<Arm> =
+    each(arms_of(others), [arm(10.0, 2, 25.0), arm(3.0, -5, 70.0), arm(2.0, 16, 10.0)])
+  oval = stretched(arms, x, y)
+  (round, again) = (Curve(arms), Curve(each(oval, oval.reversed())).stretched(1 / x, 1 / y))
+  expect again.symmetry == round.symmetry and again.period == round.period
+  expect stay_near(again.trace(0.1), round.trace(0.1), 0.2)
+}
+
+test "a swing that's squeezed to less than rounding still counts" {
+  curve = Curve([arm(1.0, 2), arm(1.0, -2), arm(1.0, 1), arm(-1.0, -1)]).stretched(1.0, 1e-30)
+  expect curve.period == Ratio(1) and curve.symmetry == :order(1)
+  expect curve.point_at(0.25).y.is_near(2e-30, 1e-44)
 }
 
 // The fingerprints were taken before curves could be stretched.
