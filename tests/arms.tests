@@ -1,5 +1,7 @@
 import guilloche { Arm, Curve, Ratio }
-import ./model { SmallArm, arm, arms_of, as_float, distance, pen_at, point, turned }
+import ./model {
+  SmallArm, Tenths, arm, arms_of, as_float, distance, factors, pen_at, point, stretched, turned,
+}
 
 test "three arms whose speeds differ by fives have fivefold symmetry" {
   curve = Curve([arm(6.0, 1), arm(3.0, 6), arm(2.0, -14, 90.0)])
@@ -93,4 +95,32 @@ test "the path has the symmetry that's reported, and no higher one" (others: [Sm
       for higher in order + 1..order + 30 { expect not repeats_turned(arms, curve, higher) }
     }
   }
+}
+
+test "each point of a stretched curve is the original's, moved about the center" (
+  others: [SmallArm; 3],
+  tenths: [Tenths; 2],
+  doublings: [i8; 2],
+) {
+  (x, y) = (factors(tenths).0.ldexp(doublings[0]), factors(tenths).1.ldexp(doublings[1]))
+  curve = Curve(arms_of(others))
+  oval = curve.stretched(x, y)
+  expect oval.center == curve.center and oval.period == curve.period
+  for i in 0..40 {
+    (from, to) =
+      (curve.point_at(F64(i) / 19) - curve.center, oval.point_at(F64(i) / 19) - curve.center)
+    expect to.x.is_near(from.x * x, 1e-11 * (x + curve.center.x.abs()))
+    expect to.y.is_near(from.y * y, 1e-11 * (y + curve.center.y.abs()))
+    expect to.length() <= oval.reach + 1e-14 * (oval.reach + curve.center.length())
+  }
+}
+
+test "a stretched curve has the symmetry of arms that draw the same path" (
+  others: [SmallArm; 3],
+  tenths: [Tenths; 2],
+) {
+  (x, y) = factors(tenths)
+  (oval, same) = (Curve(arms_of(others)).stretched(x, y), Curve(stretched(arms_of(others), x, y)))
+  expect distance(oval.point_at(0.1234), same.point_at(0.1234)) < 1e-9
+  expect oval.symmetry == same.symmetry and oval.period == same.period
 }

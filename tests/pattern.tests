@@ -5,8 +5,8 @@ import guilloche { Arm, Band, Curve, Frame, Outline, Point }
 import ./cases { strands_of }
 import ./ladder { Polar, polar_at }
 import ./model {
-  Radius, SmallArm, arm, arms_of, as_float, distance, filled_in, jagged, pair, point,
-  segment_lengths, stay_between, stay_near, stay_near_any,
+  Radius, SmallArm, Tenths, arm, arms_of, as_float, distance, factors, filled_in, jagged, pair,
+  point, segment_lengths, stay_between, stay_near, stay_near_any, stretched,
 }
 
 // How many laps along the frame something is, if it's this many gaps on from the first place.
@@ -73,9 +73,9 @@ fn draws_each_once(
 // The pins are at these places, which are in order.
 data Order { copies: Int, count: Int, places: List<F64>, tolerance: F64 }
 
-fn matches_model(arms: [Arm], inner: Outline, outer: Outline, order: Order) -> Bool {
+fn matches_model(curve: Curve, arms: [Arm], inner: Outline, outer: Outline, order: Order) -> Bool {
   Order { copies, count, places, tolerance } = order
-  (curve, model) = (Curve(arms), ladder.by_rays(inner, outer))
+  model = ladder.by_rays(inner, outer)
   :order(own) = curve.symmetry else panic("a circle can't be woven")
   pins = places.reversed().map(place => model.point_at(place, 1.0))
   band = Band.weave(
@@ -125,7 +125,13 @@ test "a band is its curve's petal in every gap, to within twice the tolerance" (
   if Curve(arms).symmetry == :circle { return }
   places = Set.of(marks).keys().sorted().map(mark => F64(mark) / 256)
   order = Order { copies, count: max(places.size, 1) + spare, places, tolerance: 1.0 }
-  expect matches_model(arms, jagged(inside, 0.0, 0.0), jagged(outside, 40.0, 0.1), order)
+  expect matches_model(
+    Curve(arms),
+    arms,
+    jagged(inside, 0.0, 0.0),
+    jagged(outside, 40.0, 0.1),
+    order,
+  )
 }
 
 test "so it is at a fine tolerance, however the gaps differ from the curve's and each other" {
@@ -140,7 +146,39 @@ test "so it is at a fine tolerance, however the gaps differ from the curve's and
 
   places: List<F64> = each([], [0.3], [0.1, 0.101, 0.35])
   order = Order { copies: 2, count: max(places.size, 1) + each(0, 3, 9), places, tolerance: 0.02 }
-  expect matches_model(arms, Outline.circle(10.0, 5), Outline.circle(15.0, 7), order)
+  expect matches_model(Curve(arms), arms, Outline.circle(10.0, 5), Outline.circle(15.0, 7), order)
+}
+
+test "so it is for a stretched curve" (
+  others: [SmallArm; 3],
+  tenths: [Tenths; 2],
+  marks: Marks,
+  spare: Spare,
+) {
+  set_time_limit(120s)
+  (arms, (x, y)) = (arms_of(others), factors(tenths))
+  oval = Curve(arms).stretched(x, y)
+  if oval.symmetry == :circle { return }
+  places = Set.of(marks).keys().sorted().map(mark => F64(mark) / 256)
+  order = Order { copies: 1, count: max(places.size, 1) + spare, places, tolerance: 1.0 }
+  (inner, outer) = (Outline.circle(10.0, 5), Outline.circle(40.0, 7))
+  expect matches_model(oval, stretched(arms, x, y), inner, outer, order)
+}
+
+test "and for ovals, plump or thin, at a fine tolerance" {
+  set_time_limit(120s)
+  arms: List<Arm> = each(
+    [arm(1.0, -1, 20.0)],
+    pair(:outside(96), 48, 20.0).arms(),
+    pair(:inside(5), 2, -3.0).arms(),
+    [arm(10.0, 3, 25.0), arm(3.0, -5, 70.0)],
+  )
+
+  (x, y) = each((1.0, 0.7), (0.1, 10.0))
+  places: List<F64> = each([], [0.1, 0.35])
+  order = Order { copies: 2, count: 2 + places.size, places, tolerance: 0.02 }
+  (inner, outer) = (Outline.circle(10.0, 5), Outline.circle(15.0, 7))
+  expect matches_model(Curve(arms).stretched(x, y), stretched(arms, x, y), inner, outer, order)
 }
 
 test "a run along the inner outline is squeezed or stretched with its petal" {

@@ -2,13 +2,12 @@ import math { tau }
 
 import guilloche { Arm, Curve, Gears, Ratio, Stage }
 import ./model {
-  SmallArm, arm, arms_of, as_float, distance, filled_in, pair, pen_at, point, segment_lengths,
-  stay_near, turned,
+  SmallArm, Tenths, arm, arms_of, as_float, distance, factors, filled_in, pair, pen_at, point,
+  segment_lengths, stay_near, stretched, turned,
 }
 
 // Compares the polyline with the arms' own path, sampled densely, in both directions.
-fn follows(arms: [Arm], tolerance: F64) -> Bool {
-  curve = Curve(arms)
+fn follows(curve: Curve, arms: [Arm], tolerance: F64) -> Bool {
   polyline = curve.trace(tolerance)
   steps = polyline.size * 23
   path = List.filled_by(steps + 1, i => pen_at(arms, as_float(curve.period) * F64(i) / F64(steps)))
@@ -18,7 +17,17 @@ fn follows(arms: [Arm], tolerance: F64) -> Bool {
 type Halvings = Int where 0 <= it <= 9
 
 test "a polyline is within the tolerance" (others: [SmallArm; 3], halvings: Halvings) {
-  expect follows(arms_of(others), 16.0.ldexp(-halvings))
+  arms = arms_of(others)
+  expect follows(Curve(arms), arms, 16.0.ldexp(-halvings))
+}
+
+test "so it is for a stretched curve" (
+  others: [SmallArm; 3],
+  tenths: [Tenths; 2],
+  halvings: Halvings,
+) {
+  (arms, (x, y)) = (arms_of(others), factors(tenths))
+  expect follows(Curve(arms).stretched(x, y), stretched(arms, x, y), 16.0.ldexp(-halvings))
 }
 
 test "so it is at cusps, at reversals, through the center and round small fast loops" {
@@ -30,7 +39,9 @@ test "so it is at cusps, at reversals, through the center and round small fast l
     [arm(10.0, 1), arm(1.0, 2), arm(0.02, 256)],
   )
 
-  expect follows(arms, each(50.0, 0.5, 0.01, 0.0001))
+  tolerance = each(50.0, 0.5, 0.01, 0.0001)
+  expect follows(Curve(arms), arms, tolerance)
+  expect follows(Curve(arms).stretched(0.01, 20.0), stretched(arms, 0.01, 20.0), tolerance)
 }
 
 test "a curve is traced once, and ends on its first point" {
