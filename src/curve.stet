@@ -131,6 +131,7 @@ pub fn Curve.trace(self, tolerance: F64, max_points: Int = point_limit) -> List<
   claim if succeeds { plane.is_closed(result) and result.size <= max_points }
 
   if not (tolerance >= 2 * @rounding) { fail :tolerance_too_fine(2 * @rounding) }
+  if not @rounding.is_finite() { fail :not_finite }  // Sampling would never end.
   if max_points < 1 { fail :too_many_points(max_points) }
   petal = @motion.sample((tolerance - @rounding) / @reach, (max_points - 1) / @petals)
     else fail :too_many_points(max_points)

@@ -135,6 +135,16 @@ test "max_points also stops an arm that's absurdly fast" {
   expect curve.trace(0.12500000000005, max_points: 2000) fails :too_many_points(2000)
 }
 
+test "a curve whose rounding overflows is refused, even at an infinite tolerance" {
+  fast = 1_000_000_000_000_000_000
+  curve = each(
+    Curve([arm(1e307, fast), arm(1.0, 1), arm(1.0, 2)]),
+    Curve([arm(1.0, fast), arm(1.0, 1)]).stretched(1e307, 1.0),
+  )
+
+  expect curve.trace(F64.infinity()) fails :not_finite
+}
+
 // test/limits.stet tries to trace it.
 test "a curve that's too long to trace still has its period, symmetry and points" {
   stages: List<Stage> = [
