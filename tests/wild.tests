@@ -3,7 +3,7 @@
 import guilloche {
   Arm, Band, Curve, Frame, Gears, Outline, Petals, Point, Problem, Ratio, Stage, Track,
 }
-import ./model { filled_in, pair, point, stay_between }
+import ./model { SmallArm, arm, arms_of, filled_in, pair, point, stay_between, stay_near_any }
 
 fn is_drawable(polyline: [Point]) -> Bool {
   polyline.all(p => p.is_finite()) and polyline.size > 2 and polyline.first() == polyline.last()
@@ -53,6 +53,40 @@ test "any gears" (given: [(Track, Int, F64)], radius_per_tooth: F64, tolerance: 
   stages = given.map(((track, wheel, pen_offset)) => Stage { track, wheel, pen_offset })
   curve = Gears { stages, radius_per_tooth }.curve() catch _ { return }
   expect draws_or_refuses(curve, tolerance)
+}
+
+test "any stretches" (others: [SmallArm; 3], given: [(F64, F64); 2], tolerance: F64) {
+  var curve = Curve(arms_of(others))
+  for (x, y) in given {
+    curve = curve.stretched(x.abs(), y.abs()) catch _ { continue }
+    expect curve.point_at(0.3).is_finite() and draws_or_refuses(curve, tolerance)
+  }
+}
+
+test "an oval is drawn however thin it is, at any size" {
+  curve = each(
+    Curve([arm(1.0, 1, 17.0)]),
+    pair(:inside(96), 36, 20.0).curve(),
+    pair(:inside(5), 2, 3.0).curve(),  // It goes through its center.
+  )
+
+  long = each(1e-200, 1.0, 1e300)
+  short = long * each(1e-3, 1e-9, 1e-12, 1e-13, 3e-14, 1e-14, 1e-16, 1e-100)
+  oval = each(curve.stretched(long, short), curve.stretched(short, long))
+  expect is_drawable(oval.trace(0.01 * long))
+
+  (inner, outer) = (Outline.circle(1.0, 5), Outline.circle(3.0, 7))
+  pins: List<Point> = each([], [outer.points[2]])
+  band = Band.weave(oval, Frame.around(inner, outer), 1, 0.01, pins: pins)
+  expect stay_near_any(pins, band.strands, 0.02)
+  expect band.strands.all(
+    strand => is_drawable(strand) and stay_between(filled_in(strand), inner, outer)
+  )
+}
+
+test "a swing that's squeezed along its own line" (shrink: Shrink) {
+  swing = Curve([arm(2.0, 1), arm(2.0, -1), arm(1.0, 4), arm(1.0, -4)])
+  expect draws_or_refuses(swing.stretched(1.0.ldexp(-shrink), 1.0), 0.1)
 }
 
 test "outlines of any size, anywhere" (
