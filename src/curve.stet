@@ -38,7 +38,10 @@ pub type Curve {
 } where 0 <= stride < petals
 
 pub fn Curve.new(arms: [Arm]) -> Curve fails Problem {
-  claim if succeeds { is_period_of(result.period, arms) }
+  claim if succeeds {
+    identical(result.arms[..], arms) and is_period_of(result.period, arms)
+  }
+
   claim if succeeds { is_symmetry_of(result.symmetry, result.period, arms) }
 
   Curve.scaled(arms, unscaled)
@@ -47,11 +50,19 @@ pub fn Curve.new(arms: [Arm]) -> Curve fails Problem {
 // The curve whose points are `x` times as far from the center along x, and `y` times as far along
 // y, at the same turns of the drive. Unequal factors usually leave it just one or two petals.
 pub fn Curve.stretched(self, x: F64, y: F64) -> Curve fails Problem {
+  claim if not (0.0 < x < F64.infinity() and 0.0 < y < F64.infinity()) { fails }
+  claim if succeeds {
+    identical(result.arms, @arms) and is_period_of(result.period, @arms)
+  }
+
   Curve.scaled(@arms, @scaling.times(x, y))
 }
 
 fn Curve.scaled(arms: [Arm], scaling: Scale) -> Curve fails Problem {
-  claim if succeeds { is_period_of(result.period, arms) }
+  claim if succeeds {
+    identical(result.arms[..], arms) and is_period_of(result.period, arms)
+  }
+
   claim if succeeds and scaling.is_uniform() {
     is_symmetry_of(result.symmetry, result.period, arms)
   }
