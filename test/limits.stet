@@ -27,6 +27,11 @@ fn main() {
   gives("a loose tolerance", three.trace(1.0).size, 3_001_422)
   gives("a larger max_points", three.trace(0.05, max_points: 20_000_000).size, 10_429_551)
 
+  oval = three.stretched(1.0, 0.5)
+  refuses("an oval of three gears", () => oval.trace(0.03).size)
+  traced = oval.trace(0.05).size
+  if traced < 9_000_000 { panic("an oval of three gears gave only {traced} points") }
+
   simple = Gears { stages: [Stage { track: :inside(96), wheel: 36, pen_offset: 20.0 }] }.curve()
   frame = Frame.around(Outline.circle(20.0), Outline.circle(30.0))
   refuses("a billion copies", () => points_in(Band.weave(simple, frame, 1_000_000_000, 0.01)))
