@@ -58,6 +58,26 @@ fn main() {
 }
 ```
 
+Any curve can be stretched about its center, by one factor along x and another along y. This is an oval seal.
+
+```stet
+import local/guilloche { Band, Frame, Gears, Outline, Stage }
+
+fn main() {
+  seal = Gears { stages: [Stage { track: :outside(96), wheel: 48, pen_offset: 20.0 }] }.curve()
+  oval = seal.stretched(1.0, 0.5)
+
+  polyline = oval.trace(0.01)
+  (right, top) = (polyline[0].x, oval.point_at(0.25).y)
+  Console.print("{right.round()} to the right, {top.round()} up")  // 164 to the right, 62 up
+
+  // It's a curve like any other, so it can be woven. This band goes round it.
+  frame = Frame.around(Outline.ellipse(180.0, 90.0), Outline.ellipse(210.0, 120.0))
+  band = Band.weave(oval, frame, 4, 0.01, petals: :count(24))
+  Console.print("{band.strands.size} polylines")  // 4 polylines
+}
+```
+
 demo/main.stet draws a whole certificate: `stet run demo/main.stet > certificate.svg`.
 
 ## The calls
@@ -69,6 +89,7 @@ demo/main.stet draws a whole certificate: `stet run demo/main.stet > certificate
 | `curve.period`, `.symmetry`, `.center`, `.reach` | The turns of the drive until it closes, as an exact `Ratio`; `:order(n)` or `:circle`; and a circle that holds it. |
 | `curve.trace(tolerance)` | A closed polyline, with more points where the curve bends. |
 | `curve.point_at(fraction)` | The true curve, at a fraction of its period. |
+| `curve.stretched(x, y)` | A new curve with the same center and period, `x` times as wide and `y` times as tall. Both factors have to be finite and above 0. Stretching it again multiplies them. |
 | `kit.suggest(petals)` | Each pair of gears that draws them, fewest laps first. `pairing.gears(pen_offset)` sets one up. |
 | `Outline.circle`, `.ellipse`, `.scalloped`, `.rectangle`, `Outline { points }` | An edge for a band. |
 | `Frame.around(inner, outer, center)` | The space between outlines, crossed by rays from a center. Use it for rosettes and dials. |
@@ -83,6 +104,7 @@ Lengths are in any one unit. Angles are in degrees, from the x axis toward the y
 
 ## Petals and pins
 
+- A petal is one repeat of the curve's symmetry. Unequal factors usually leave an order of 2, or 1 if it was odd, so an oval's petal is half of it or all of it, however many loops that holds. For an oval band of equal loops, weave the round curve between ellipses.
 - A pin's place is the nearest point of the outer outline, or the first along the frame on a tie. Where the frame lingers on that point, as at a sharp corner round a rounded one, it's the middle of that run. Pins at one place count as one.
 - Pins cut the frame into stretches, numbered from the first pin at or after its start. Each has a whole number of equal gaps. Without pins there's one stretch, and the curve's angle 0 is at the frame's start.
 - With a spacing, each stretch gets the nearest number of gaps, with halves up, and at least 1.
@@ -93,6 +115,7 @@ Lengths are in any one unit. Angles are in degrees, from the x axis toward the y
 A few nested gears can take billions of turns to close, so sizes are limited. A point takes 16 bytes, and a few million take a second or two.
 - `curve.trace` and `Band.weave` fail with `too_many_points` rather than make more than `max_points`. That's 10,000,000 unless you pass another number, smaller or larger. A band's strands count together, whatever its count or spacing.
 - `Outline.circle`, `.ellipse`, `.scalloped` and `.rectangle` fail at once with `outline_too_large` rather than make more than 10,000,000 points. An outline of your own points has no limit, and a frame takes outlines of any size.
+- A stretch fails with `not_finite` if the arms would be too long, with those that turn multiplied by the larger factor.
 - A curve that's too long to trace still gives its period, symmetry and `point_at`.
 
 ## What's proved
@@ -101,8 +124,9 @@ These hold whenever the call gives an answer. That good input gets one is only t
 - **Ratios** are in lowest terms, and their sums and products are exact. Neither is refused if every number in the schoolbook arithmetic is within ±(2⁶³ − 1).
 - **Gears.** For any number of stages, the arms' speeds are exactly those at which each wheel makes its `laps` and rolls without slipping, given the tooth counts. Their lengths are the distances between centers, and the pen offsets. A wheel in a ring is smaller than the ring. Their starting angles are only tested.
 - **The period,** of arms or of gears. Each arm that has a length and a speed of its own makes whole turns in it, and there's no earlier time when they all have.
-- **The symmetry's order** is the largest n for which 1/n of the period turns every moving arm by the same angle. A curve is only called a circle if there's just one such arm.
+- **The symmetry's order,** before any stretch, is the largest n for which 1/n of the period turns every moving arm by the same angle. A curve is only called a circle if there's just one such arm.
 - Those two proofs stop at arms that share a speed. Whether they cancel is decided in floating point, and is only tested. It's still proved that every other arm makes whole turns and keeps the symmetry, and that the period is no longer than if nothing canceled.
+- **A stretched curve's period** is that of the arms that it came from, as above. A factor that isn't finite and above 0 is always refused. A stretched curve's symmetry is only tested.
 - **Suggestions** are exactly the pairs that the kit can build whose teeth first line up again after the petals asked for, with the fewest laps first. That each is listed once is only tested. A kit is refused only if a gear has fewer than one tooth.
 - **A suggestion's curve** has those petals as its symmetry, and those laps as its period, for any pen offset and `radius_per_tooth` but 0.
 - **A traced polyline,** and each strand of a band, ends on its first point. Neither a polyline nor a band exceeds `max_points`, and a band has `strands_per_copy` strands, at least one, for each copy that was asked for.
@@ -117,6 +141,7 @@ The proofs are about speeds, periods and counts. None says where a point is.
 All the floating-point geometry is tested against plain models, on generated and hand-picked input.
 - The pen is where rolling wheels would put it. Its path repeats after the period and no sooner, and has the symmetry that's reported.
 - A curve is drawn once, and its polyline and the true curve are within the tolerance of each other. Each segment is checked against a bound on its error as it's made, and that bound is tested too.
+- Each point of a stretched curve is the original's, moved about the center. Its symmetry, trace and bands are those of arms that draw the same path. Factors of 1 and 1 change nothing, to the last bit, and a trace and a pinned band from before curves could be stretched are kept as fingerprints.
 - Outlines have their shapes, and a frame is spaced by distance. Outlines that touch, cross or fold are refused. Closing either outline, or both, leaves a frame as it was. NOTES.md has the exceptions, which take an outline that ends on its first point twice.
 - A band's copies are evenly shifted, drawn once, reach both outlines and stay between them, segments as well as points.
 - A band's tolerance is an aim. Each strand is tested to be within twice its value of the true fitted curve, and that curve of it. Strands are also tested to reach the tips of hairpins, and to follow a pen that grazes its center. A run along the inner outline, where the pen goes through its center, is tested for its length.
