@@ -125,13 +125,13 @@ These hold whenever the call gives an answer. That good input gets one is only t
 - **Gears.** For any number of stages, the arms' speeds are exactly those at which each wheel makes its `laps` and rolls without slipping, given the tooth counts. Their lengths are the distances between centers, and the pen offsets. A wheel in a ring is smaller than the ring. Their starting angles are only tested.
 - **The period,** of arms or of gears. Each arm that has a length and a speed of its own makes whole turns in it, and there's no earlier time when they all have.
 - **The symmetry's order,** before any stretch, is the largest n for which 1/n of the period turns every moving arm by the same angle. A curve is only called a circle if there's just one such arm.
-- Those two proofs stop at arms that share a speed. Whether they cancel is decided in floating point, and is only tested. It's still proved that every other arm makes whole turns and keeps the symmetry, and that the period is no longer than if nothing canceled.
-- **A stretched curve's period** is that of the arms that it came from, as above. A factor that isn't finite and above 0 is always refused. A stretched curve's symmetry is only tested.
+- **A stretched curve's period** follows the same rule, for the arms that it came from. A factor that isn't finite and above 0 is always refused. A stretched curve's symmetry is only tested.
+- **Arms that share a speed** are a gap in the last three rules, since whether they cancel is only tested. It's still proved that every other arm makes whole turns and, before any stretch, keeps the symmetry, and that the period is no longer than if nothing canceled.
 - **Suggestions** are exactly the pairs that the kit can build whose teeth first line up again after the petals asked for, with the fewest laps first. That each is listed once is only tested. A kit is refused only if a gear has fewer than one tooth.
 - **A suggestion's curve** has those petals as its symmetry, and those laps as its period, for any pen offset and `radius_per_tooth` but 0.
 - **A traced polyline,** and each strand of a band, ends on its first point. Neither a polyline nor a band exceeds `max_points`, and a band has `strands_per_copy` strands, at least one, for each copy that was asked for.
-- **A band's `gaps`** are each at least 1, and there are no more stretches than pins, or just one without any. Unless you gave a spacing, they add up to your count, or to the curve's own. Which stretch gets how many is only tested.
-- **The order in which strands take their petals** brings each strand back to its first, and takes every petal once. That the points follow that order is only tested.
+- **A band's `gaps`** are each at least 1, and add up to your count if you gave one. There are no more stretches than pins, or just one without any. It's only tested that each pin's place starts a stretch, that each stretch gets its right share, and that the default count is the symmetry's order.
+- **Each petal of a copy is drawn once.** What's proved is the plan: it gives every petal to just one strand, once, and brings each strand back to its first. It's only tested that the strands follow that plan, and draw as many petals as `gaps` says.
 - **Sizes.** Without `max_points`, neither a polyline nor a band has more than 10,000,000 points. Nor has a circle, an ellipse, a scalloped outline or a rectangle, each of which has just the number of points that its sides call for. The memory that's used on the way isn't proved.
 
 The proofs are about speeds, periods and counts. None says where a point is.
