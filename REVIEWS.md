@@ -51,3 +51,37 @@ NOTES.md or README.md allows each of these, but they could spoil a drawing.
 - **A pen that goes through its center runs either way along the inner outline.** The arms (1, 1, 0°) and (1, 2, 0°), as (length, speed, angle), draw the same shape as (1, 1, 20°) and (1, 2, 40°). Between those circles, the first band inks the right half of the inner one, and the second the left half. Likewise 36 inside 96, pen offset 60, with a count of 20, has 5 strands to a copy, but 1 when both its angles are 10°. Should the way be fixed?
 - **Outlines that run opposite ways and are both closed twice give a slanted frame,** with no warning. With 12-sided circles of radius 20 and 30, the band differs from the one that's woven when they're closed once. Should that be mended, though it changes old drawings?
 - **A figure of eight is drawn twice in a band of 2 copies.** The arms (1, 1), (1, -1), (0.5, 2) and (-0.5, -2), as (length, speed), give a second copy that lies on the first wherever it's off the inner outline. An engraver would cut it twice.
+
+## 2027-01-08, at b98ea86
+
+The code is as in the review above, so its two bugs are still open. I looked where it didn't, mostly at outlines and frames, and found one small bug. The callers aren't committed.
+
+### What I tried
+- About 19,000 pairs of polygons on a small grid, full of ties and touches, turned and moved. Each was joined or refused as exact arithmetic says. The 8,568 pinned bands in them had a tip at each pin, and every sampled point was between the outlines.
+- 5,000 pinned borders, woven again after being moved, turned, scaled, reversed or closed. All kept their length, gaps and tips, except for 17 with round ends (see below).
+- 4,000 pinned bands on outlines rounded as a file would round them, to between 2 and 13 decimals or to 32 bits, at tolerances from 0.001 to 5. All held, and `max_points` was exact for each.
+- Traced curves as outlines, with cusps, 100,000 pins off the outer outline, kits of 2,000 wheels, and the demo. Nothing panicked.
+- Many stretches in a row, which found the bug.
+
+### Bug 3: a curve that's squeezed in steps and stretched back loses its symmetry
+```stet
+fn main() {
+  var curve = Gears { stages: [Stage { track: :inside(96), wheel: 36, pen_offset: 20.0 }] }.curve()
+  for _ in 0..28 { curve = curve.stretched(0.95, 1.0) }
+  for _ in 0..28 { curve = curve.stretched(1.0 / 0.95, 1.0) }
+  band = Band.weave(curve, Frame.around(Outline.circle(20.0), Outline.circle(30.0)), 4, 0.01)
+  Console.print("{curve.symmetry} {band.gaps}")
+}
+```
+A drawing toy with keys for "narrower" and "wider" would do this.
+
+**Right answer:** `order(8) [8]`, and four distinct copies, as with 27 steps each way. The curve is back to its first width, to within 4e-13, and NOTES.md says that factors that differ only by rounding count as equal.
+
+**What it does:** `order(2) [2]`, with no warning. All four copies lie within 2e-13 of the first, so the band is one line drawn four times. The order drops likewise after 45 steps each way by 0.9, 70 by 0.99, or 91 by 1.1.
+
+### For the owner to decide
+- **A round-ended outline inside a sharp one that runs the other way gives a slanted frame.** Join `Outline.rectangle(249.0, 162.0, 81.0)` point to point to `Outline.rectangle(281.0, 194.0)`, pin the corners, and weave at spacing 12. The gaps are `[21, 13, 21, 13]`. With the outer one reversed from the same first point, they're `[19, 15, 19, 15]`, with no warning, though a radius of 80.999 is unaffected. For 40 × 40 with radius 20, inside 41 × 41, reversing gets it refused as folding over. NOTES.md's exception needs both outlines to end on their first point twice, and here the inner does so once. But rule 9 asks for this frame, since it's what the two give without their last points. Should it be mended, or the exception widened?
+- **A frame always runs the way that angles grow, even if both outlines run the other way.** Then `gaps` is in the opposite order to the caller's sides. Neither README.md nor NOTES.md says so.
+- **Two pins that all but coincide get a whole petal between them.** Add (132.88, 89.38) to the pins of README.md's border, which is its first corner's place to two decimals. The gaps become `[1, 21, 14, 21, 14]`, so one petal is squeezed to a line across the band. Should places within the tolerance count as one?
+- **Refusing a band can take 10 seconds and about 970 MB.** That's one copy of bug 2's first three stages, between circles of radius 20 and 30, at 0.01. README.md's 16 bytes a point suggests 160 MB, so a host with little memory could stop before it gets its `Problem`.
+- **Two far-fetched inputs are slow.** Joining scalloped outlines point to point, at 4 sides a lobe, takes 1.5 seconds for 10,000 lobes and 23 for 40,000. Placing 20,000 pins near the center of a 20,000-sided circle takes 12.
