@@ -1,0 +1,45 @@
+// How far apart the copies of a stretched curve are.
+
+import guilloche { Band, Curve }
+import ./cases { fingerprint, gears, ring, strands_of }
+import ./model { arm, pair, stay_near_any, turned }
+
+// Whether each copy in the ring is the one before it, turned by this angle.
+fn are_turned_by(band: Band, degrees: F64) -> Bool {
+  List.filled_by(band.strands.size / band.strands_per_copy, i => i).all(number => {
+    expected =
+      strands_of(band, 0).map(strand => strand.map(p => turned(p, F64(number) * degrees / 360)))
+    stay_near_any(expected.flatten(), strands_of(band, number), 0.03)
+      and stay_near_any(strands_of(band, number).flatten(), expected, 0.03)
+  })
+}
+
+test "an oval's copies are as far apart as before the stretch" {
+  oval = gears().stretched(1.0, 0.999)
+  band = Band.weave(oval, ring(), 4, 0.01)
+  expect oval.symmetry == :order(2) and band.gaps == [2] and are_turned_by(band, 11.25)
+  expect are_turned_by(Band.weave(oval, ring(), 4, 0.01, petals: :count(6)), 3.75)
+}
+
+// The fingerprint was taken when the copies still shared out a whole gap.
+test "an oval's first copy hasn't changed by a bit" {
+  band = Band.weave(gears().stretched(1.0, 0.999), ring(), 4, 0.01)
+  expect fingerprint(strands_of(band, 0)) == 16_134_902_478_751_372_483
+}
+
+test "an odd order that falls to 1 leaves its copies that share of a lap" {
+  round = pair(:inside(105), 42, 20.0).curve()
+  oval = round.stretched(1.0, 0.9)
+  expect round.symmetry == :order(5) and oval.symmetry == :order(1)
+  expect are_turned_by(Band.weave(oval, ring(), 3, 0.01), 24.0)
+}
+
+test "a stretched circle's copies share out a whole gap" {
+  ellipse = Curve([arm(10.0, 1)]).stretched(1.0, 0.5)
+  expect are_turned_by(Band.weave(ellipse, ring(), 3, 0.01), 60.0)
+}
+
+test "so do those of a curve whose order a stretch has raised" {
+  star = Curve(model.stretched(pair(:inside(96), 36, 20.0).arms(), 1.0, 0.5)).stretched(1.0, 2.0)
+  expect star.symmetry == :order(8) and are_turned_by(Band.weave(star, ring(), 4, 0.01), 11.25)
+}
