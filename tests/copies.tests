@@ -1,8 +1,8 @@
 // How far apart the copies of a stretched curve are.
 
-import guilloche { Band, Curve }
+import guilloche { Band, Curve, Point }
 import ./cases { fingerprint, gears, ring, strands_of }
-import ./model { arm, pair, stay_near_any, turned }
+import ./model { arm, pair, point, stay_near_any, turned }
 
 // Whether each copy in the ring is the one before it, turned by this angle.
 fn are_turned_by(band: Band, degrees: F64) -> Bool {
@@ -42,4 +42,25 @@ test "a stretched circle's copies share out a whole gap" {
 test "so do those of a curve whose order a stretch has raised" {
   star = Curve(model.stretched(pair(:inside(96), 36, 20.0).arms(), 1.0, 0.5)).stretched(1.0, 2.0)
   expect star.symmetry == :order(8) and are_turned_by(Band.weave(star, ring(), 4, 0.01), 11.25)
+}
+
+type Loops = Int where 3 <= it <= 12
+type Copies = Int where 2 <= it <= 5
+type Repeats = Int where 1 <= it <= 3
+
+test "a stretch that's too slight to see moves no copy" (
+  loops: Loops,
+  copies: Copies,
+  repeats: Repeats,
+  is_pinned: Bool,
+) {
+  round = Curve([arm(10.0, 1), arm(3.0, 1 - loops)])
+  oval = round.stretched(1.0 + 1e-7, 1.0)
+  :order(left) = oval.symmetry else panic("it isn't a circle")
+  pins: List<Point> = if is_pinned { [point(3.0, 4.0)] } else { [] }
+  before = Band.weave(round, ring(), copies, 0.05, petals: :count(repeats * loops), pins: pins)
+  after = Band.weave(oval, ring(), copies, 0.05, petals: :count(repeats * left), pins: pins)
+  for number in 0..copies {
+    expect stay_near_any(strands_of(after, number).flatten(), strands_of(before, number), 0.1)
+  }
 }

@@ -70,11 +70,18 @@ fn draws_each_once(
     and drawn.sum(ends => distance(ends[0], ends[1])) < length * (1.0 + 0.25 / F64(petals.size))
 }
 
-// The pins are at these places, which are in order.
-data Order { copies: Int, count: Int, places: List<F64>, tolerance: F64 }
+// The pins are at these places, which are in order. The copies share out `spread` of a gap.
+data Order { copies: Int, count: Int, places: List<F64>, tolerance: F64, spread: F64 = 1.0 }
+
+fn spread_of(round: Curve, oval: Curve) -> F64 {
+  match (round.symmetry, oval.symmetry) {
+    (:order(n), :order(m)) if m < n => F64(m) / F64(n)
+    else => 1.0
+  }
+}
 
 fn matches_model(curve: Curve, arms: [Arm], inner: Outline, outer: Outline, order: Order) -> Bool {
-  Order { copies, count, places, tolerance } = order
+  Order { copies, count, places, tolerance, spread } = order
   model = ladder.by_rays(inner, outer)
   :order(own) = curve.symmetry else panic("a circle can't be woven")
   pins = places.reversed().map(place => model.point_at(place, 1.0))
@@ -96,7 +103,7 @@ fn matches_model(curve: Curve, arms: [Arm], inner: Outline, outer: Outline, orde
   anchors: List<F64> = if pins.is_empty() { [0.0] } else { tip_angles(arms, path) }
   anchors.any(anchor => List.filled_by(copies, i => i).all(number => {
     petals = List.filled_by(count, petal => {
-      shift = F64(petal) + F64(number) / F64(copies)
+      shift = F64(petal) + spread * F64(number) / F64(copies)
       moved = path.map(at => {
         Polar { ..at, angle: along((at.angle - anchor) * F64(own) + shift, starts, band.gaps) }
       })
@@ -152,6 +159,7 @@ test "so it is at a fine tolerance, however the gaps differ from the curve's and
 test "so it is for a stretched curve" (
   others: [SmallArm; 3],
   tenths: [Tenths; 2],
+  copies: Copies,
   marks: Marks,
   spare: Spare,
 ) {
@@ -160,7 +168,8 @@ test "so it is for a stretched curve" (
   oval = Curve(arms).stretched(x, y)
   if oval.symmetry == :circle { return }
   places = Set.of(marks).keys().sorted().map(mark => F64(mark) / 256)
-  order = Order { copies: 1, count: max(places.size, 1) + spare, places, tolerance: 1.0 }
+  spread = spread_of(Curve(arms), oval)
+  order = Order { copies, count: max(places.size, 1) + spare, places, tolerance: 1.0, spread }
   (inner, outer) = (Outline.circle(10.0, 5), Outline.circle(40.0, 7))
   expect matches_model(oval, stretched(arms, x, y), inner, outer, order)
 }
@@ -176,9 +185,11 @@ test "and for ovals, plump or thin, at a fine tolerance" {
 
   (x, y) = each((1.0, 0.7), (0.1, 10.0))
   places: List<F64> = each([], [0.1, 0.35])
-  order = Order { copies: 2, count: 2 + places.size, places, tolerance: 0.02 }
+  oval = Curve(arms).stretched(x, y)
+  spread = spread_of(Curve(arms), oval)
+  order = Order { copies: 2, count: 2 + places.size, places, tolerance: 0.02, spread }
   (inner, outer) = (Outline.circle(10.0, 5), Outline.circle(15.0, 7))
-  expect matches_model(Curve(arms).stretched(x, y), stretched(arms, x, y), inner, outer, order)
+  expect matches_model(oval, stretched(arms, x, y), inner, outer, order)
 }
 
 test "a run along the inner outline is squeezed or stretched with its petal" {
