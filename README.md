@@ -105,6 +105,7 @@ Lengths are in any one unit. Angles are in degrees, from the x axis toward the y
 ## Petals and pins
 
 - A petal is one repeat of the curve's symmetry. Unequal factors usually leave an order of 2, or 1 if it was odd, so an oval's petal is half of it or all of it, however many loops that holds. For an oval band of equal loops, weave the round curve between ellipses.
+- A band's copies share out one gap evenly. Where stretching has lowered the order from n, before any stretch, to m, they share out m/n of a gap, with any count, spacing or pins. So a slight stretch leaves them as far apart as they were. A stretched circle's copies share out a whole gap.
 - A pin's place is the nearest point of the outer outline, or the first along the frame on a tie. Where the frame lingers on that point, as at a sharp corner round a rounded one, it's the middle of that run. Pins at one place count as one.
 - Pins cut the frame into stretches, numbered from the first pin at or after its start. Each has a whole number of equal gaps. Without pins there's one stretch, and the curve's angle 0 is at the frame's start.
 - With a spacing, each stretch gets the nearest number of gaps, with halves up, and at least 1.
@@ -141,7 +142,7 @@ The proofs are about speeds, periods and counts. None says where a point is.
 All the floating-point geometry is tested against plain models, on generated and hand-picked input.
 - The pen is where rolling wheels would put it. Its path repeats after the period and no sooner, and has the symmetry that's reported.
 - A curve is drawn once, and its polyline and the true curve are within the tolerance of each other. Each segment is checked against a bound on its error as it's made, and that bound is tested too.
-- Each point of a stretched curve is the original's, moved about the center. Its symmetry, trace and bands are those of arms that draw the same path. Factors of 1 and 1 change nothing, to the last bit, and a trace and a pinned band from before curves could be stretched are kept as fingerprints.
+- Each point of a stretched curve is the original's, moved about the center. Its symmetry, its trace and a band's first copy are those of arms that draw the same path. A stretch that's too slight to see moves no copy. Factors of 1 and 1 change nothing, to the last bit, and a trace and a pinned band from before curves could be stretched are kept as fingerprints.
 - Outlines have their shapes, and a frame is spaced by distance. Outlines that touch, cross or fold are refused. Closing either outline, or both, leaves a frame as it was. NOTES.md has the exceptions, which take an outline that ends on its first point twice.
 - A band's copies are evenly shifted, drawn once, reach both outlines and stay between them, segments as well as points.
 - A band's tolerance is an aim. Each strand is tested to be within twice its value of the true fitted curve, and that curve of it. Strands are also tested to reach the tips of hairpins, and to follow a pen that grazes its center. A run along the inner outline, where the pen goes through its center, is tested for its length.

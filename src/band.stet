@@ -15,7 +15,8 @@ pub data Band {
 
 // The curve's angle about its center becomes distance round the frame, and its radius is stretched
 // to reach from the inner outline to the outer. The copies share out the gap from one petal to the
-// next, since a shift by a whole petal would draw the same line again.
+// next, since a shift by a whole petal would draw the same line again. If a stretch has joined
+// several petals into one, they share out the part of the gap that one of those took.
 //
 // `petals` squeezes or stretches that pattern to another gap. The first copy has a tip at the point
 // of the outer outline that's nearest to each pin, and each stretch between pins has its own gap.
@@ -64,7 +65,7 @@ pub fn Band.weave(
   // Half of the tolerance is for unrolling the curve, and half for bending it round the frame.
   size = Point { x: lap, y: frame.width }
   wave = Wave(curve, layout.petals(), size, tolerance / 2, max_points, anchor)
-  strands = draw_copies(wave, pinned else frame, copies, tolerance / 2, max_points)
+  strands = draw_copies(wave, pinned else frame, copies, curve.spread, tolerance / 2, max_points)
     else fail :too_many_points(max_points)
   Band { strands, strands_per_copy: wave.route.strands(), gaps: layout.gaps }
 }
@@ -74,6 +75,7 @@ fn draw_copies(
   wave: Wave,
   frame: Frame,
   copies: Int,
+  spread: F64,
   tolerance: F64,
   max_points: Int,
 ) -> List<List<Point>>? {
@@ -86,7 +88,7 @@ fn draw_copies(
 
   var strands = List<List<Point>>(), room = max_points
   for i in 0..copies {
-    shift = F64(i) / F64(copies) / F64(wave.route.petals)
+    shift = spread * F64(i) / F64(copies) / F64(wave.route.petals)
     for number in 0..wave.route.strands() {
       strand = try frame.fit(wave.spots(number, shift), tolerance, room)
       room -= strand.size

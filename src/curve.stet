@@ -30,6 +30,7 @@ pub type Curve {
   internal motion: Motion,
   internal petals: Int,
   internal stride: Int,    // Each petal is drawn stride/petals of a turn on from the last.
+  internal spread: F64,    // The part of a gap between petals that a band's copies share out.
   internal rounding: F64,  // A bound on the rounding error in a traced point.
   internal noise: F64,     // The same for a point of the motion, which the center doesn't affect.
   // What it was made from, so that another stretch can start afresh.
@@ -120,6 +121,7 @@ fn Curve.scaled(arms: [Arm], scaling: Scale) -> Curve fails Problem {
     motion: Motion { rotors, aspect: scaling.aspect() },
     petals,
     stride: cycles.floor_mod(petals),
+    spread: if petals < own_order { F64(petals) / F64(own_order) } else { 1.0 },
     rounding: 2 * rounding_of_sum(longest) + in_angles + scaling.noise() * reach,
     noise: (2 * rounding_of_sum(turning) + in_angles) / reach + scaling.noise(),
     arms,
