@@ -1,7 +1,7 @@
 // Curve.point_at is right to within a billionth of the reach.
 
-import guilloche { Gears, Stage }
-import ./model { distance, point }
+import guilloche { Curve, Gears, Stage }
+import ./model { Tenths, arm, distance, factors, point, turned }
 
 const train: List<(Int, Int, Int)> = [
   (150, 97, 10),
@@ -31,4 +31,47 @@ test "a long train of gears has its pen in the right place" {
   })
 
   expect distance(Gears { stages }.curve().point_at(fraction), point(x, y)) <= 1e-6
+}
+
+type Numerator = Int where -9_007_199_254_740_991 <= it <= 9_007_199_254_740_991
+type Halvings = Int where -10 <= it <= 126
+type Doublings = Int where 0 <= it <= 62
+
+// What's left of speed × numerator / 2^halvings without its whole turns, worked out in integers.
+fn exact_turns(speed: Int, numerator: Int, halvings: Int) -> F64 {
+  var whole = i128(1)
+  for _ in 0..halvings { whole *= 2 }
+  F64((i128(speed) * numerator).floor_mod(whole)) / F64(whole)
+}
+
+test "so has any chain of arms, however fast, at any fraction" (
+  given: [(Int, Doublings, u8); 3],
+  numerator: Numerator,
+  halvings: Halvings,
+  tenths: [Tenths; 2],
+) {
+  // A speed of 1 makes the period one turn of the drive. The rest are as fast as fits in 64 bits.
+  var arms = List.filled(1, arm(2.0, 1))
+  for i, (bits, slowness, degrees) in given {
+    speed = (bits *% 6_364_136_223_846_793_005) >> slowness
+    arms.push(arm(F64(3 << i), max(speed, -Int.max_value() + 1), F64(degrees)))
+  }
+
+  (x, y) = each((1.0, 1.0), factors(tenths))
+  curve = Curve(arms).stretched(x, y)
+  for top in [numerator, (numerator *% 2_862_933_555_777_941_757) >> 11] {
+    var pen = point(0.0, 0.0)
+    for one in arms.filter(one => one.speed.numerator != 0) {
+      turns = one.start_degrees / 360 + exact_turns(one.speed.numerator, top, halvings)
+      pen += turned(point(one.length, 0.0), turns)
+    }
+
+    found = curve.point_at(F64(top).ldexp(-halvings))
+    expect distance(found, curve.center + pen * point(x, y)) <= 1e-9 * curve.reach
+  }
+}
+
+test "a fraction just below 0 isn't rounded to a whole period" {
+  curve = Curve([arm(2.0, 1), arm(1.0, 1 << 62)])
+  expect distance(curve.point_at(-(1.0.ldexp(-64))), point(2.0, -1.0)) <= 1e-9
 }
