@@ -18,6 +18,7 @@ None.
 12. Without pins, a band with the curve's own count is the same, point for point, whether or not I give that count.
 13. Each point of a stretched curve is the original's at the same turn of the drive, with its distances from the center along x and y multiplied by the factors, give or take rounding.
 14. A curve that I don't stretch, or stretch by 1 and 1, keeps its trace and its bands, point for point.
+15. `point_at` is right to within a billionth of the reach, for every curve and every finite fraction, apart from rounding in adding the center. The fraction's float is taken as exact.
 
 ## Other rules
 - A stage's `laps` says how fast its wheel goes round, since tooth counts only fix how it spins as it rolls. By default, that's one lap of its track for each turn of the drive.

@@ -88,7 +88,7 @@ demo/main.stet draws a whole certificate: `stet run demo/main.stet > certificate
 | `Curve(arms)` | The curve of a chain of arms. An arm of speed 0 moves the whole curve. |
 | `curve.period`, `.symmetry`, `.center`, `.reach` | The turns of the drive until it closes, as an exact `Ratio`; `:order(n)` or `:circle`; and a circle that holds it. |
 | `curve.trace(tolerance)` | A closed polyline, with more points where the curve bends. |
-| `curve.point_at(fraction)` | The true curve, at a fraction of its period. |
+| `curve.point_at(fraction)` | The true curve, at a fraction of its period. However long that is, it's right to within a billionth of the reach, apart from rounding in adding the center. The fraction's float is taken as exact. |
 | `curve.stretched(x, y)` | A new curve with the same center and period, `x` times as wide and `y` times as tall. Both factors have to be finite and above 0. Stretching it again multiplies them. |
 | `kit.suggest(petals)` | Each pair of gears that draws them, fewest laps first. `pairing.gears(pen_offset)` sets one up. |
 | `Outline.circle`, `.ellipse`, `.scalloped`, `.rectangle`, `Outline { points }` | An edge for a band. |
@@ -141,6 +141,7 @@ The proofs are about speeds, periods and counts. None says where a point is.
 
 All the floating-point geometry is tested against plain models, on generated and hand-picked input.
 - The pen is where rolling wheels would put it. Its path repeats after the period and no sooner, and has the symmetry that's reported.
+- `point_at` is tested against exact integer arithmetic, for speeds up to 2⁶³ and fractions of either sign.
 - A curve is drawn once, and its polyline and the true curve are within the tolerance of each other. Each segment is checked against a bound on its error as it's made, and that bound is tested too.
 - Each point of a stretched curve is the original's, moved about the center. Its symmetry, its trace and a band's first copy are those of arms that draw the same path. A stretch that's too slight to see moves no copy. Factors of 1 and 1 change nothing, to the last bit, and a trace and a pinned band from before curves could be stretched are kept as fingerprints.
 - Outlines have their shapes, and a frame is spaced by distance. Outlines that touch, cross or fold are refused. Closing either outline, or both, leaves a frame as it was. NOTES.md has the exceptions, which take an outline that ends on its first point twice.

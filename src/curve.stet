@@ -7,6 +7,7 @@ import ./closure {
   Closure, alike_in_cycles, keep_in_step, makes_whole_turns, never_closes_sooner, turn_alike,
 }
 import ./motion { Motion, Rotor }
+import ./pen { Hand }
 import ./plane { Point, direction, origin, point_limit }
 import ./problem { Problem }
 import ./ratio { Ratio }
@@ -33,6 +34,7 @@ pub type Curve {
   internal spread: F64,    // The part of a gap between petals that a band's copies share out.
   internal rounding: F64,  // A bound on the rounding error in a traced point.
   internal noise: F64,     // The same for a point of the motion, which the center doesn't affect.
+  hands: List<Hand>,       // The motion's rotors, with their exact turns in the period.
   // What it was made from, so that another stretch can start afresh.
   arms: List<Arm>,
   scaling: Scale,
@@ -124,15 +126,19 @@ fn Curve.scaled(arms: [Arm], scaling: Scale) -> Curve fails Problem {
     spread: if petals < own_order { F64(petals) / F64(own_order) } else { 1.0 },
     rounding: 2 * rounding_of_sum(longest) + in_angles + scaling.noise() * reach,
     noise: (2 * rounding_of_sum(turning) + in_angles) / reach + scaling.noise(),
+    hands: List.filled_by(rotors.size, i => Hand {
+      start: rotors[i].start,
+      cycles: closure.cycles[i],
+    }),
     arms,
     scaling,
   }
 }
 
-// The point of the true curve after a fraction of its period.
+// The point of the true curve after a fraction of its period, to within a billionth of the reach.
 pub fn Curve.point_at(self, fraction: F64) -> Point fails Problem {
   if not fraction.is_finite() { fail :not_finite }
-  @center + @motion.position(fraction.floor_mod(1.0) * F64(@petals)) * @reach
+  @center + pen.position(@hands, fraction).times(@motion.aspect) * @reach
 }
 
 // Traces one period as a polyline that's within `tolerance` of the curve, and ends on its first

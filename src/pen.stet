@@ -1,0 +1,31 @@
+// Where the pen is at any fraction of its period. A Motion is quicker, and does for a curve that's
+// short enough to trace, but its error grows with the turns that an arm has made.
+
+import ./plane { Point, direction, origin }
+import ./ratio { Whole }
+import ./wide { Wide }
+
+// A vector that's `start` at first, and makes `cycles` turns in the period.
+pub data Hand { start: Point, cycles: Whole }
+
+// The sum of the hands.
+pub fn position(hands: [Hand], fraction: F64) -> Point {
+  var sum = origin
+  for hand in hands {
+    sum += hand.start.rotate(direction(part_of_turn(hand.cycles, fraction)))
+  }
+
+  sum
+}
+
+// The product, give or take whole turns. Those are taken off before anything is rounded, and the
+// cycles are split in two since a float doesn't hold 64 bits.
+fn part_of_turn(cycles: Int, fraction: F64) -> F64 {
+  few = cycles % (1 << 32)
+  [cycles - few, few].sum(count => {
+    turns = Wide { high: F64(count) }.times(Wide { high: without_wholes(fraction) })
+    without_wholes(turns.high) + turns.low
+  })
+}
+
+fn without_wholes(number: F64) -> F64 { number - number.round() }
