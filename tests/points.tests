@@ -75,3 +75,15 @@ test "a fraction just below 0 isn't rounded to a whole period" {
   curve = Curve([arm(2.0, 1), arm(1.0, 1 << 62)])
   expect distance(curve.point_at(-(1.0.ldexp(-64))), point(2.0, -1.0)) <= 1e-9
 }
+
+test "what's left of two arms that all but cancel has its true length and angle" {
+  left = 1.0.ldexp(-40)
+  curve = Curve([arm(1.0 + left, 1, 30.0), arm(-1.0, 1, 30.0)])
+  expect distance(curve.point_at(0.0), turned(point(left, 0.0), 30.0 / 360)) <= 1e-9 * curve.reach
+}
+
+test "so has an arm that's too short for a float to hold its angle, once it's stretched" {
+  curve = Curve([arm(1e-322, 1, 10.0)]).stretched(1e300, 1e300)
+  expect distance(curve.point_at(0.0), turned(point(1e-322 * 1e300, 0.0), 10.0 / 360))
+    <= 1e-9 * curve.reach
+}
