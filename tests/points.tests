@@ -87,3 +87,29 @@ test "so has an arm that's too short for a float to hold its angle, once it's st
   expect distance(curve.point_at(0.0), turned(point(1e-322 * 1e300, 0.0), 10.0 / 360))
     <= 1e-9 * curve.reach
 }
+
+type Closeness = Int where 0 <= it <= 43
+type Sides = Int where 2 <= it <= 6
+type Exponent = Int where -1020 <= it <= 1000
+
+// Equal arms at even angles come to nothing. So if one of them is moved a little, the pen is as far
+// from the center as that arm's tip has moved, which can be worked out with nothing canceling.
+test "so has what's left of any number of arms, of any size" (
+  sides: Sides,
+  degrees: i8,
+  closeness: [Closeness; 2],
+  exponent: Exponent,
+  sixteenths: i8,
+) {
+  size = 1.0.ldexp(exponent)
+  (longer, later) = (1.0.ldexp(-closeness[0]), 1.0.ldexp(-closeness[1]))
+  var arms = List.filled_by(sides, i => arm(size, 1, F64(degrees + 360 * i / sides)))
+  arms[0] = arm(size * (1.0 + longer), 1, F64(degrees) + later)
+
+  chord = turned(point(0.0, 2 * (later / 2).to_radians().sin()), later / 720)
+  moved = chord + turned(point(longer, 0.0), later / 360)
+  fraction = F64(sixteenths) / 16
+  curve = Curve(arms).stretched(1 / size, 1 / size)
+  expect distance(curve.point_at(fraction), turned(moved, F64(degrees) / 360 + fraction))
+    <= 1e-9 * curve.reach
+}
