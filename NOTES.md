@@ -18,13 +18,13 @@ None.
 12. Without pins, a band with the curve's own count is the same, point for point, whether or not I give that count.
 13. Each point of a stretched curve is the original's at the same turn of the drive, with its distances from the center along x and y multiplied by the factors, give or take rounding.
 14. A curve that I don't stretch, or stretch by 1 and 1, keeps its trace and its bands, point for point.
-15. `point_at` is right to within a billionth of the reach, for every curve and every finite fraction, apart from rounding in adding the center. The fraction's float is taken as exact.
+15. `point_at` is right to within a billionth of the reach, for every curve and every finite fraction, apart from rounding in adding the center. The fraction's float is taken as exact. Below a reach of about 1e-314, floats themselves are further apart than that.
 
 ## Other rules
 - A stage's `laps` says how fast its wheel goes round, since tooth counts only fix how it spins as it rolls. By default, that's one lap of its track for each turn of the drive.
 - A symmetry that reverses the pen doesn't count. So a figure of eight has order 1, and in a band of an even number of its copies, half of them lie on the other half.
 - A kit lists its rings and its solid wheels apart, since nothing can roll inside a solid wheel. Only pairs are suggested, and not nested trains.
-- Arms of one speed count as one arm. If they cancel to within rounding, or have no length, they don't affect the period or the symmetry. An angle is taken as exact, so 180.1° cancels 0.1° but not 36000.1°, whose float is further off.
+- Arms of one speed count as one arm. If they cancel to within rounding, or have no length, they don't affect the period, the symmetry or `point_at`. An angle is taken as exact, so 180.1° cancels 0.1° but not 36000.1°, whose float is further off.
 - A pen that never moves is refused.
 - A pen that swings along one line or arc, as on the rim of a wheel half its ring's size, is traced there and back, since that's one period.
 - A petal is one repeat of the symmetry, whether it looks like a loop, a point or a bump.

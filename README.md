@@ -117,7 +117,7 @@ A few nested gears can take billions of turns to close, so sizes are limited. A 
 - `curve.trace` and `Band.weave` fail with `too_many_points` rather than make more than `max_points`. That's 10,000,000 unless you pass another number, smaller or larger. A band's strands count together, whatever its count or spacing.
 - `Outline.circle`, `.ellipse`, `.scalloped` and `.rectangle` fail at once with `outline_too_large` rather than make more than 10,000,000 points. An outline of your own points has no limit, and a frame takes outlines of any size.
 - A stretch fails with `not_finite` if the arms would be too long, with those that turn multiplied by the larger factor.
-- A curve that's too long to trace still gives its period, symmetry and `point_at`.
+- A curve that's too long to trace still gives its period, symmetry and `point_at`. That only misses a billionth of the reach where floats are further apart, which is below a reach of about 1e-314.
 
 ## What's proved
 
@@ -141,7 +141,7 @@ The proofs are about speeds, periods and counts. None says where a point is.
 
 All the floating-point geometry is tested against plain models, on generated and hand-picked input.
 - The pen is where rolling wheels would put it. Its path repeats after the period and no sooner, and has the symmetry that's reported.
-- `point_at` is tested against exact integer arithmetic, for speeds up to 2⁶³ and fractions of either sign.
+- `point_at` is tested against exact integer arithmetic, for speeds up to 2⁶³ and fractions of either sign, and on arms that all but cancel.
 - A curve is drawn once, and its polyline and the true curve are within the tolerance of each other. Each segment is checked against a bound on its error as it's made, and that bound is tested too.
 - Each point of a stretched curve is the original's, moved about the center. Its symmetry, its trace and a band's first copy are those of arms that draw the same path. A stretch that's too slight to see moves no copy. Factors of 1 and 1 change nothing, to the last bit, and a trace and a pinned band from before curves could be stretched are kept as fingerprints.
 - Outlines have their shapes, and a frame is spaced by distance. Outlines that touch, cross or fold are refused. Closing either outline, or both, leaves a frame as it was. NOTES.md has the exceptions, which take an outline that ends on its first point twice.

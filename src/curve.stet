@@ -17,6 +17,8 @@ import ./scale { Scale, unscaled }
 // drive. Both speed and angle are measured against the paper, so the order of arms doesn't matter.
 pub data Arm { length: F64, speed: Ratio, start_degrees: F64 = 0.0 }
 
+internal fn Arm.heading(self) -> Point { direction(@start_degrees.floor_mod(360.0) / 360) }
+
 // With `:order(n)`, 1/n of a turn about its center carries the curve onto itself.
 pub type Symmetry = circle | order(Int)
 
@@ -34,7 +36,7 @@ pub type Curve {
   internal spread: F64,    // The part of a gap between petals that a band's copies share out.
   internal rounding: F64,  // A bound on the rounding error in a traced point.
   internal noise: F64,     // The same for a point of the motion, which the center doesn't affect.
-  hands: List<Hand>,       // The motion's rotors, with their exact turns in the period.
+  hands: List<Hand>,       // The motion's rotors again, but precise enough for any one point.
   // What it was made from, so that another stretch can start afresh.
   arms: List<Arm>,
   scaling: Scale,
@@ -109,6 +111,9 @@ fn Curve.scaled(arms: [Arm], scaling: Scale) -> Curve fails Problem {
     Rotor { start: starts[i] / own_reach, turns: F64(closure.cycles[i]) / F64(petals) }
   })
 
+  groups = arms.group_by(arm => arm.speed)
+  hands = List.filled_by(speeds.size, i => Hand(groups[speeds[i]], closure.cycles[i], own_reach))
+
   // An angle's rounding error grows with the turns that have been made.
   travel = rotors.sum(rotor => rotor.start.length() * tau * rotor.turns.abs())
   underflow = max(F64.smallest_normal(), scaling.longest(F64.smallest_normal()))
@@ -126,10 +131,7 @@ fn Curve.scaled(arms: [Arm], scaling: Scale) -> Curve fails Problem {
     spread: if petals < own_order { F64(petals) / F64(own_order) } else { 1.0 },
     rounding: 2 * rounding_of_sum(longest) + in_angles + scaling.noise() * reach,
     noise: (2 * rounding_of_sum(turning) + in_angles) / reach + scaling.noise(),
-    hands: List.filled_by(rotors.size, i => Hand {
-      start: rotors[i].start,
-      cycles: closure.cycles[i],
-    }),
+    hands,
     arms,
     scaling,
   }
@@ -195,9 +197,7 @@ fn tips_by_speed(arms: [Arm]) -> Map<Ratio, Point> {
     }
 
     var tip = origin
-    for arm in group {
-      tip += direction(arm.start_degrees.floor_mod(360.0) / 360) * arm.length
-    }
+    for arm in group { tip += arm.heading() * arm.length }
 
     // It takes two to cancel, so only then do the floats decide.
     with_length = group.count(arm => arm.length != 0.0)
