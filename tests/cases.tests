@@ -42,6 +42,11 @@ pub fn refusal(make: fn() -> Band fails Problem) -> Text {
   "it wasn't refused"
 }
 
+pub fn finest_tolerance(curve: Curve) -> F64 {
+  _ = curve.trace(0.0) catch :tolerance_too_fine(finest) { return finest }
+  panic("no curve can be traced exactly")
+}
+
 pub fn fingerprint(polylines: [List<Point>]) -> u64 {
   var hash = u64(0)
   for p in polylines.flatten() {

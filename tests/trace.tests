@@ -1,6 +1,7 @@
 import math { tau }
 
 import guilloche { Arm, Curve, Gears, Ratio, Stage }
+import ./cases { finest_tolerance }
 import ./model {
   SmallArm, Tenths, arm, arms_of, as_float, distance, factors, filled_in, pair, pen_at, point,
   segment_lengths, stay_near, stretched, turned,
@@ -90,11 +91,6 @@ test "a tolerance that can't be met is refused" {
   curve = Curve([arm(1e9, 0), arm(1.0, 1)])
   expect curve.trace(each(0.0, -1.0, F64.nan(), 1e-8)) fails :tolerance_too_fine(_)
   expect curve.trace(F64.infinity()).size == 5
-}
-
-fn finest_tolerance(curve: Curve) -> F64 {
-  _ = curve.trace(0.0) catch :tolerance_too_fine(finest) { return finest }
-  panic("no curve can be traced exactly")
 }
 
 test "the finest tolerance that's offered is accepted, and met" {
