@@ -6,7 +6,7 @@ None.
 ## What must always hold
 1. The closing period is exact: the pen is back at its start and about to repeat itself after that many turns, and no sooner.
 2. A curve is drawn once, and its last point is its first.
-3. An unfitted polyline is never further from the true curve than the tolerance, nor the curve from it.
+3. An unfitted polyline is never further from the true curve than the tolerance, nor the curve from it, however often the curve was stretched.
 4. Turning a curve by one step of its symmetry gives the same curve.
 5. Suggested gears are ones that I own, and they draw the petals that I asked for. No pair that would is left out.
 6. A band stays between its outlines.
@@ -28,7 +28,7 @@ None.
 - A pen that never moves is refused.
 - A pen that swings along one line or arc, as on the rim of a wheel half its ring's size, is traced there and back, since that's one period.
 - A petal is one repeat of the symmetry, whether it looks like a loop, a point or a bump.
-- A stretched curve has the symmetry of its new shape. Equal factors keep the order. Unequal ones make it 2 if it was even or a circle, and otherwise 1, unless they undo an oval that the arms drew, as when an ellipse becomes a circle. Factors that differ only by rounding count as equal.
+- A stretched curve has the symmetry of its new shape. Equal factors keep the order. Unequal ones make it 2 if it was even or a circle, and otherwise 1, unless they undo an oval that the arms drew, as when an ellipse becomes a circle. Factors that differ only by rounding count as equal, and README.md says how near that is.
 - So an oval has one or two petals, however many loops it shows, and those are what a band's count, spacing and pins go by.
 - A stretched curve's reach is its arms' reach times the larger factor, after multiplying all its stretches. It's too large if its turning arms would be, at that many times their length, and that length also sets its finest tolerance. No stretch is refused for making a curve too small.
 - A wheel inside a ring needs fewer teeth than the ring. Nothing else is checked for collisions, and a pen may be beyond its wheel's rim.

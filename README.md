@@ -117,6 +117,7 @@ A few nested gears can take billions of turns to close, so sizes are limited. A 
 - `curve.trace` and `Band.weave` fail with `too_many_points` rather than make more than `max_points`. That's 10,000,000 unless you pass another number, smaller or larger. A band's strands count together, whatever its count or spacing.
 - `Outline.circle`, `.ellipse`, `.scalloped` and `.rectangle` fail at once with `outline_too_large` rather than make more than 10,000,000 points. An outline of your own points has no limit, and a frame takes outlines of any size.
 - A stretch fails with `not_finite` if the arms would be too long, with those that turn multiplied by the larger factor.
+- A curve can be stretched any number of times, and steps that undo each other bring back its symmetry. Factors such as 1/0.95 are rounded, so the products along x and y count as equal if they differ by at most 4.4e-16 of their size for each stretch with unequal factors, or by 3.6e-15 if that's more. So after 10,000 of those, an oval has to be 4.5e-12 out of round to count as one, and one that's a billionth out counts for over 2,000,000. The finest tolerance of a curve that counts as round again grows likewise.
 - A curve that's too long to trace still gives its period, symmetry and `point_at`. That only misses a billionth of the reach where floats are further apart, which is below a reach of about 1e-314.
 
 ## What's proved
@@ -144,6 +145,7 @@ All the floating-point geometry is tested against plain models, on generated and
 - `point_at` is tested against exact integer arithmetic, for speeds up to 2⁶³ and fractions of either sign, and on arms that all but cancel.
 - A curve is drawn once, and its polyline and the true curve are within the tolerance of each other. Each segment is checked against a bound on its error as it's made, and that bound is tested too.
 - Each point of a stretched curve is the original's, moved about the center. Its symmetry, its trace and a band's first copy are those of arms that draw the same path. A stretch that's too slight to see moves no copy. Factors of 1 and 1 change nothing, to the last bit, and a trace and a pinned band from before curves could be stretched are kept as fingerprints.
+- Up to 10,000 stretches in a row bring back a curve's symmetry if they undo each other, and leave an oval an oval. Their rounding stays within what a trace allows for.
 - Outlines have their shapes, and a frame is spaced by distance. Outlines that touch, cross or fold are refused. Closing either outline, or both, leaves a frame as it was. NOTES.md has the exceptions, which take an outline that ends on its first point twice.
 - A band's copies are evenly shifted, drawn once, reach both outlines and stay between them, segments as well as points.
 - A band's tolerance is an aim. Each strand is tested to be within twice its value of the true fitted curve, and that curve of it. Strands are also tested to reach the tips of hairpins, and to follow a pen that grazes its center. A run along the inner outline, where the pen goes through its center, is tested for its length.

@@ -11,7 +11,7 @@ import ./pen { Hand }
 import ./plane { Point, direction, origin, point_limit }
 import ./problem { Problem }
 import ./ratio { Ratio }
-import ./scale { Scale, unscaled }
+import ./scale { Scale, least_slack, unscaled }
 
 // An arm turns about the tip of the one before it. Its speed is in turns for each turn of the
 // drive. Both speed and angle are measured against the paper, so the order of arms doesn't matter.
@@ -95,13 +95,13 @@ fn Curve.scaled(arms: [Arm], scaling: Scale) -> Curve fails Problem {
   proof period_carries_over(arms, speeds, closure)
   proof symmetry_carries_over(arms, speeds, closure, own_order)
   starts = tips.values()
-  (order, cycles) = if scaling.is_uniform() {
-    (own_order, closure.cycles[0])
+  (order, cycles, slack) = if scaling.is_uniform() {
+    (own_order, closure.cycles[0], scaling.slack())
   } else if scaling.circles(starts, closure.cycles) is some(circles) {
-    (Closure { ..closure, cycles: circles }.symmetry_order(), circles[0])
+    (Closure { ..closure, cycles: circles }.symmetry_order(), circles[0], scaling.slack())
   } else {
-    // Half a turn is the only one that carries an ellipse onto itself.
-    (own_order.gcd(2), closure.cycles[0])
+    // Half a turn is the only one that carries an ellipse onto itself, whatever the factors are.
+    (own_order.gcd(2), closure.cycles[0], least_slack)
   }
 
   petals = max(order, 1)
@@ -129,8 +129,8 @@ fn Curve.scaled(arms: [Arm], scaling: Scale) -> Curve fails Problem {
     petals,
     stride: cycles.floor_mod(petals),
     spread: if petals < own_order { F64(petals) / F64(own_order) } else { 1.0 },
-    rounding: 2 * rounding_of_sum(longest) + in_angles + scaling.noise() * reach,
-    noise: (2 * rounding_of_sum(turning) + in_angles) / reach + scaling.noise(),
+    rounding: 2 * rounding_of_sum(longest) + in_angles + scaling.noise(slack) * reach,
+    noise: (2 * rounding_of_sum(turning) + in_angles) / reach + scaling.noise(slack),
     hands,
     arms,
     scaling,

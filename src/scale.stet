@@ -3,8 +3,10 @@
 import ./plane { Point }
 import ./problem { Problem }
 import ./ratio { Whole }
+import ./wide { Wide }
 
-pub type Scale { x: Factor, y: Factor }
+// `uneven` counts the stretches whose two factors differed.
+pub type Scale { x: Factor, y: Factor, uneven: Int = 0 }
 
 pub const unscaled = Scale { x: Factor(1.0), y: Factor(1.0) }
 
@@ -13,11 +15,11 @@ pub fn Scale.times(self, x: F64, y: F64) -> Scale fails Problem {
     if not (factor > 0.0 and factor.is_finite()) { fail :impossible_factor(factor) }
   }
 
-  Scale { x: @x.times(x), y: @y.times(y) }
+  Scale { x: @x.times(x), y: @y.times(y), uneven: @uneven + if x == y { 0 } else { 1 } }
 }
 
 // The most that a length comes to, whichever way it points.
-pub fn Scale.longest(self, length: F64) -> F64 { @larger().times(length).value() }
+pub fn Scale.longest(self, length: F64) -> F64 { @larger().applied_to(length) }
 
 // The factors, as shares of the larger one.
 pub fn Scale.aspect(self) -> Point { Point { x: @x.over(@larger()), y: @y.over(@larger()) } }
@@ -26,11 +28,14 @@ fn Scale.larger(self) -> Factor {
   if @x.over(@y) >= 1.0 { @x } else { @y }
 }
 
-// Lengths that differ by this share of their size are taken to differ only by rounding.
-const slack = 16 * F64.epsilon()
+pub const least_slack = 16 * F64.epsilon()
+
+// Lengths that differ by this share of their size are taken to differ only by rounding. The factors
+// of an uneven stretch came rounded, as 1/0.95 is, so each may have put x and y further apart.
+pub fn Scale.slack(self) -> F64 { max(least_slack, 2 * F64(@uneven) * F64.epsilon()) }
 
 // Whether it keeps a curve's shape.
-pub fn Scale.is_uniform(self) -> Bool { @x.over(@y).is_near(1.0, slack) }
+pub fn Scale.is_uniform(self) -> Bool { @x.over(@y).is_near(1.0, @slack()) }
 
 // Two arms that turn equally fast in opposite ways draw an ellipse, which a stretch may make into a
 // circle, the path of a single arm. If that's so for all these arms, this gives the cycles that
@@ -47,7 +52,7 @@ pub fn Scale.circles(self, starts: [Point], cycles: [Whole]) -> List<Whole>? {
     // The pair is a swing along x plus one along y, and each of those is two arms again.
     mirrored = Point { x: other.x, y: -other.y }
     (along_x, along_y) = ((start + mirrored) * (x / 2), (start - mirrored) * (y / 2))
-    rounding = slack * (size(start) + size(other))
+    rounding = @slack() * (size(start) + size(other))
     goes_forward = size(along_x + along_y) > rounding
     goes_back = size(along_x - along_y) > rounding
     if goes_forward == goes_back { return none }
@@ -61,27 +66,36 @@ pub fn Scale.circles(self, starts: [Point], cycles: [Whole]) -> List<Whole>? {
 fn size(arm: Point) -> F64 { arm.x.hypot(arm.y) }
 
 // What it adds to a point's rounding error, in units of the reach. Most of that is from copying a
-// petal whose symmetry only holds to within the slack.
-pub fn Scale.noise(self) -> F64 {
-  if @x == @y { 0.0 } else { 3 * slack }
+// petal whose symmetry only holds to within `slack`.
+pub fn Scale.noise(self, slack: F64) -> F64 {
+  if @x.over(@y) == 1.0 { 0.0 } else { 3 * slack }
 }
 
 // The number fraction × 2^exponent. A product of factors may be beyond the range of a float while
-// the curve isn't, and one that underflowed would flatten the curve for good.
-data Factor { fraction: F64, exponent: Int }
+// the curve isn't, and one that underflowed would flatten the curve for good. The fraction is wide
+// so that rounding doesn't build up from one stretch to the next.
+data Factor { fraction: Wide, exponent: Int }
 
-fn Factor.new(number: F64, doublings: Int = 0) -> Factor {
+fn Factor.new(number: F64) -> Factor {
   (fraction, exponent) = number.frexp()
-  Factor { fraction, exponent: exponent + doublings }
+  Factor { fraction: Wide { high: fraction }, exponent }
 }
 
-fn Factor.value(self) -> F64 { @fraction.ldexp(@exponent) }
+fn Factor.applied_to(self, length: F64) -> F64 {
+  (fraction, exponent) = length.frexp()
+  (@fraction.high * fraction).ldexp(@exponent + exponent)
+}
 
 fn Factor.times(self, number: F64) -> Factor {
   other = Factor(number)
-  Factor(@fraction * other.fraction, @exponent + other.exponent)
+  product = @fraction.times(other.fraction)
+  (high, doublings) = product.high.frexp()
+  Factor {
+    fraction: Wide { high, low: product.low.ldexp(-doublings) },
+    exponent: @exponent + other.exponent + doublings,
+  }
 }
 
 fn Factor.over(self, other: Factor) -> F64 {
-  (@fraction / other.fraction).ldexp(@exponent - other.exponent)
+  (@fraction.high / other.fraction.high).ldexp(@exponent - other.exponent)
 }
