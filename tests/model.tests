@@ -128,6 +128,16 @@ pub fn placed(outline: Outline, turns: F64, offset: Point) -> Outline {
   Outline { points: outline.points.map(p => turned(p, turns) + offset) }
 }
 
+// The same shape, with this many even points to a side.
+pub fn dotted(corners: [Point], per_side: Int) -> Outline {
+  points = List.filled_by(corners.size * per_side, i => {
+    side = i / per_side
+    corners[side].mix(corners[(side + 1) % corners.size], F64(i % per_side) / F64(per_side))
+  })
+
+  Outline { points }
+}
+
 pub type Radius = Int where 1 <= it <= 30
 
 pub fn jagged(radii: [Radius], more: F64, turns: F64) -> Outline {
