@@ -74,3 +74,27 @@ test "no point of the outline is nearer to a pin than its place" (radii: [u8; 23
     expect found <= distance_to_chord(pin - from, points[(i + 1) % 23] - from) + 1e-9
   }
 }
+
+fn dotted(corners: [Point], per_side: Int) -> Outline {
+  points = List.filled_by(corners.size * per_side, i => {
+    side = i / per_side
+    corners[side].mix(corners[(side + 1) % corners.size], F64(i % per_side) / F64(per_side))
+  })
+
+  Outline { points }
+}
+
+test "dotting an outline's sides moves no pin's place, on the outline or off it" {
+  set_time_limit(120s)
+  (sides, turn) = each((3, 0.0), (4, 0.125), (4, 0.04), (7, 0.3))
+  corners = Outline.circle(60.0, sides).points.map(p => p.rotate(direction(turn)))
+  (hole, dots) = (corners.map(p => p * 0.8), 7 + 13_001 * each(0..8))
+  plain = Rim(Frame.point_to_point(dotted(hole, 1), dotted(corners, 1)))
+  fine = Rim(Frame.point_to_point(dotted(hole, dots), dotted(corners, dots)))
+  for on_it in dotted(corners, 23).points {
+    for pin in [on_it, on_it * 1.000001, on_it * 0.9 + point(0.3, 0.1), on_it * 3.0] {
+      moved = fine.place_of(pin) - plain.place_of(pin)
+      expect (moved - moved.round()).abs() < 1e-9
+    }
+  }
+}
