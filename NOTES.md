@@ -47,6 +47,6 @@ None.
 - Petals and copies are spaced evenly within each stretch, by distance along the outlines, and not by angle.
 - With pins and no count or spacing, the curve's own count is refused if it's below the number of stretches.
 - Where the frame lingers on a point across its own start, that's one run, and the point is the first along the frame.
-- A pin may be any finite distance away, inside the frame or outside it.
+- A pin may be any finite distance away, inside the frame or outside it. It gets its place however finely the frame's sides are dotted.
 - A circle can't be woven, since its radius has no range to stretch across the band.
 - Where a curve goes through its own center, its strands run along the inner outline for half as many gaps as the curve has petals. That's half a lap at the curve's own count. Where it only touches the center and turns back, so do they.

@@ -149,6 +149,6 @@ All the floating-point geometry is tested against plain models, on generated and
 - Outlines have their shapes, and a frame is spaced by distance. Outlines that touch, cross or fold are refused. Closing either outline, or both, leaves a frame as it was. NOTES.md has the exceptions, which take an outline that ends on its first point twice.
 - A band's copies are evenly shifted, drawn once, reach both outlines and stay between them, segments as well as points.
 - A band's tolerance is an aim. Each strand is tested to be within twice its value of the true fitted curve, and that curve of it. Strands are also tested to reach the tips of hairpins, and to follow a pen that grazes its center. A run along the inner outline, where the pen goes through its center, is tested for its length.
-- With any count, spacing or pins, each copy has its curve's petal once in every gap, to within twice the tolerance, and the first copy has a tip at every pin. Pins' places are tested against a search of every side, and halves and ties against exact arithmetic.
+- With any count, spacing or pins, each copy has its curve's petal once in every gap, to within twice the tolerance, and the first copy has a tip at every pin. Pins' places are tested against a search of every side, and on outlines of up to 90,000 points a side, and halves and ties against exact arithmetic.
 - Without pins, a band with its curve's own count is the same to the last bit as before petals could be chosen. Two such bands are kept as fingerprints.
 - Tracing and weaving come to an end, and don't panic. Some indexes and sums are checked at run time.

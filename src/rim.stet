@@ -78,7 +78,10 @@ fn Rim.nearest_feet(self, pin: Point) -> List<Foot> {
     (from, to) = (@corners[start], @corners[end])
     (at_start, at_end) = (@excess(pin, from.point), @excess(pin, to.point))
     least = min(least, at_start)
-    at_best = (at_start + at_end - (to.distance - from.distance)) / 2
+
+    // Each side of the run added some rounding to the distance, so the run may be longer.
+    rounding = F64(end - start) * F64.epsilon() * to.distance
+    at_best = (at_start + at_end - (to.distance - from.distance + rounding)) / 2
     if at_best > least + 2 * @resolution { continue }
 
     if end - start > 1 {
