@@ -80,3 +80,14 @@ test "a pinned band is held to max_points" {
     _
   )
 }
+
+test "a pin that all but lies on another's place gets no petal of its own" {
+  (extra, gaps): (Point, List<Int>) =
+    each((point(132.88, 89.38), [21, 14, 21, 14]), (point(140.5, 98.0), [1, 21, 14, 21, 14]))
+  expect weave(border(), 3, :spacing(12.0), corners(140.5, 97.0) + [extra]).gaps == gaps
+}
+
+test "nearness is to the last place that was kept, and across the frame's start" {
+  expect weave(ring(), 1, :own, [point(30.0, 0.0), point(30.0, -0.004)]).gaps == [8]
+  expect weave(ring(), 1, :own, [0.0, 0.006, 0.012].map(y => point(30.0, y))).gaps == [1, 7]
+}
