@@ -2,7 +2,7 @@
 
 import guilloche { Arm, Outline, Point }
 import math { tau }
-import ./model { closed, distance, pen_at, point, turned }
+import ./model { closed, distance, pen_at, point, segment_lengths, turned }
 
 // Two closed polylines that are joined point to point, and the mean distance to each pair.
 pub data Ladder { inner: List<Point>, outer: List<Point>, marks: List<F64> }
@@ -52,6 +52,27 @@ pub fn Ladder.point_at(self, along: F64, across: F64) -> Point {
   while @marks[i] <= mark and i < @marks.size - 1 { i += 1 }
   share = (mark - @marks[i - 1]) / (@marks[i] - @marks[i - 1])
   @inner[i - 1].mix(@outer[i - 1], across).mix(@inner[i].mix(@outer[i], across), share)
+}
+
+// How far it is along the outer outline, from the start to a place in the first lap.
+fn Ladder.outer_distance(self, place: F64) -> F64 {
+  passed = @marks.count(mark => mark <= place * @length())
+  segment_lengths(@outer[..passed] + [@point_at(place, 1.0)]).sum()
+}
+
+// Those of these places, which are in order, that aren't dropped for being near another.
+pub fn Ladder.kept(self, places: [F64], tolerance: F64) -> List<F64> {
+  var kept = List<F64>(), last = -F64.infinity()
+  for place in places {
+    if @outer_distance(place) - last > tolerance {
+      kept.push(place)
+      last = @outer_distance(place)
+    }
+  }
+
+  lap = segment_lengths(@outer).sum()
+  if kept.size > 1 and lap - last + @outer_distance(kept[0]) <= tolerance { _ = kept.pop() }
+  kept
 }
 
 // The pen's angle, in turns, and its distance from the origin.

@@ -94,12 +94,16 @@ fn matches_model(curve: Curve, arms: [Arm], inner: Outline, outer: Outline, orde
     pins: pins,
   )
   if band.gaps.sum() != count { return false }
-  if not stay_near_any(pins, strands_of(band, 0), 1e-6) { return false }
+  kept = model.kept(places, tolerance)
+  tips = kept.map(place => model.point_at(place, 1.0))
+  if band.gaps.size != max(kept.size, 1) { return false }
+  if not stay_near_any(tips, strands_of(band, 0), 1e-6) { return false }
+  if not pins.all(pin => tips.any(tip => distance(pin, tip) <= 2 * tolerance)) { return false }
   if not band.strands.all(strand => stay_between(filled_in(strand), inner, outer)) { return false }
 
   magnified = max(F64(own) / F64(band.gaps.min() else panic("there's a stretch")), 1.0)
   path = unwrapped(model.unroll(arms, as_float(curve.period) / F64(own), tolerance / magnified))
-  starts: List<F64> = if pins.is_empty() { [0.0] } else { places }
+  starts: List<F64> = if pins.is_empty() { [0.0] } else { kept }
   anchors: List<F64> = if pins.is_empty() { [0.0] } else { tip_angles(arms, path) }
   anchors.any(anchor => List.filled_by(copies, i => i).all(number => {
     petals = List.filled_by(count, petal => {

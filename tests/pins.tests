@@ -1,6 +1,6 @@
 import guilloche { Band, Frame, Gears, Outline, Petals, Point, Stage }
 import ./cases { border, gears, has_even_tips, refusal, ring, strands_of, weave }
-import ./model { point, stay_near_any }
+import ./model { closed, distance, placed, point, polygon, stay_near_any, turned }
 
 fn corners(x: F64, y: F64) -> List<Point> {
   [point(x, -y), point(-x, y), point(x, y), point(-x, -y)]
@@ -90,4 +90,71 @@ test "a pin that all but lies on another's place gets no petal of its own" {
 test "nearness is to the last place that was kept, and across the frame's start" {
   expect weave(ring(), 1, :own, [point(30.0, 0.0), point(30.0, -0.004)]).gaps == [8]
   expect weave(ring(), 1, :own, [0.0, 0.006, 0.012].map(y => point(30.0, y))).gaps == [1, 7]
+}
+
+// The point that's this many tenths round a rectangle of 40 by 20, from its top right corner.
+fn tenths_round(tenths: Int) -> Point {
+  along = F64(tenths % 600) / 10
+  p = if along <= 40.0 { point(20.0 - along, 10.0) } else { point(-20.0, 50.0 - along) }
+  if tenths % 1200 < 600 { p } else { -p }
+}
+
+type Nudge = Int where -8 <= it <= 8
+type Nearness = Int where 1 <= it <= 6
+type Cluster = List<Nudge> where it.size <= 6
+
+// The frame lingers on each corner, and may start before the middle of the first or after it.
+test "places are dropped as they would be in exact arithmetic, and each has a tip near it" (
+  at_start: Cluster,
+  at_corner: Cluster,
+  nearness: Nearness,
+  starts_late: Bool,
+  degrees: u8,
+) {
+  (skipped, turns) = (if starts_late { 3 } else { 1 }, F64(degrees) / 360)
+  [inner, outer] = [Outline.rectangle(30.0, 10.0, 4.0, 4), Outline.rectangle(40.0, 20.0, 0.0, 4)]
+      .map(shape => Outline { points: shape.points[skipped..] + shape.points[..skipped] })
+      .map(shape => placed(shape, turns, point(0.0, 0.0)))
+    else panic("there are two")
+  var marks: List<Int> = [801]
+  for nudge in at_corner { marks.push(400 + nudge) }
+  for nudge in at_start {
+    marks.push(if nudge < 0 or (nudge == 0 and starts_late) { 1200 + nudge } else { nudge })
+  }
+
+  var kept = List<Int>()
+  for mark in marks.sorted() {
+    if kept.all(earlier => mark - earlier > nearness) { kept.push(mark) }
+  }
+
+  if kept.size > 1 and kept[0] + 1200 - kept[kept.size - 1] <= nearness { _ = kept.pop() }
+
+  (frame, tolerance) = (Frame.point_to_point(inner, outer), F64(nearness) / 10)
+  pins = marks.map(mark => turned(tenths_round(mark), turns))
+  fewer = kept.map(mark => turned(tenths_round(mark), turns))
+  band = Band.weave(gears(), frame, 1, tolerance, petals: :spacing(30.0), pins: pins)
+  expect band.gaps.size == kept.size and stay_near_any(fewer, band.strands, 1e-9)
+  expect band == Band.weave(gears(), frame, 1, tolerance, petals: :spacing(30.0), pins: fewer)
+
+  tips = band.strands.flatten().filter(p => stay_near_any([p], [closed(outer)], 1e-9))
+  expect pins.all(pin => tips.any(tip => distance(pin, tip) <= 2 * tolerance))
+}
+
+test "places on either side of a narrow spike aren't near along the outline" {
+  outer = polygon([(9, -9), (9, -1), (90, 0), (9, 1), (9, 9), (-9, 9), (-9, -9)])
+  frame = Frame.around(Outline.circle(5.0, 7), outer)
+  pins = [point(89.0, 0.02), point(89.0, -0.02)]
+  expect Band.weave(gears(), frame, 1, 0.1, pins: pins).gaps == [7, 1]
+}
+
+test "a tolerance that's too fine is refused as such, however often a pin is repeated" {
+  pins = List.filled(9, point(30.0, 1.0))
+  tolerance = each(0.0, -1.0, F64.nan())
+  expect Band.weave(gears(), ring(), 1, tolerance, pins: pins) fails :tolerance_too_fine(_)
+}
+
+test "a tolerance that's longer than the outline leaves just the first place" {
+  pins = corners(30.0, 30.0)
+  band = Band.weave(gears(), ring(), 1, each(1000.0, F64.infinity()), pins: pins)
+  expect band.gaps == [8] and has_even_tips(band.strands, 8, 45.0)
 }
