@@ -14,7 +14,7 @@ None.
 8. Unless I ask for more, no call makes more than 10,000,000 points. It refuses with a `Problem`, and my program goes on.
 9. Repeating an outline's first point at its end never changes a frame. The two exceptions are under "Other rules".
 10. Each copy has exactly the petals that I asked for, each drawn once.
-11. The first copy has a tip at every pin, within twice the tolerance.
+11. The first copy has a tip at every pin's place, within twice the tolerance, even if that place is dropped.
 12. Without pins, a band with the curve's own count is the same, point for point, whether or not I give that count.
 13. Each point of a stretched curve is the original's at the same turn of the drive, with its distances from the center along x and y multiplied by the factors, give or take rounding.
 14. A curve that I don't stretch, or stretch by 1 and 1, keeps its trace and its bands, point for point.
@@ -34,7 +34,7 @@ None.
 - A wheel inside a ring needs fewer teeth than the ring. Nothing else is checked for collisions, and a pen may be beyond its wheel's rim.
 - A negative length or pen offset points the opposite way.
 - Speeds and periods whose exact arithmetic doesn't fit in 64 bits are refused, and never rounded.
-- A tolerance finer than rounding allows is refused, with the finest that would do. For a band, that depends on how far its curve is stretched, across the frame or to a wider gap, but not on where the curve is.
+- A tolerance finer than rounding allows is refused, with the finest that would do. For a band, that depends on how far its curve is stretched, across the frame or to a wider gap, but not on where the curve is. The gaps are those that the refused tolerance gave, so if the one that's offered drops more pins, it may be refused in turn.
 - `max_points`, or its default, also limits the samples that a band is made from. So one strand whose pen goes through its center can be refused though it would just have fitted.
 - If no pair of gears draws the petals, the list of suggestions is empty.
 - Outlines that touch or cross, each other or themselves, are refused, and so are ones that would fold the band over. A gap that's within rounding counts as touching.
@@ -47,6 +47,7 @@ None.
 - Petals and copies are spaced evenly within each stretch, by distance along the outlines, and not by angle.
 - With pins and no count or spacing, the curve's own count is refused if it's below the number of stretches.
 - Where the frame lingers on a point across its own start, that's one run, and the point is the first along the frame.
+- Two places that are just the tolerance apart, give or take rounding, are within it.
 - A pin may be any finite distance away, inside the frame or outside it. It gets its place however finely the frame's sides are dotted.
 - A circle can't be woven, since its radius has no range to stretch across the band.
 - Where a curve goes through its own center, its strands run along the inner outline for half as many gaps as the curve has petals. That's half a lap at the curve's own count. Where it only touches the center and turns back, so do they.

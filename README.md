@@ -106,8 +106,9 @@ Lengths are in any one unit. Angles are in degrees, from the x axis toward the y
 
 - A petal is one repeat of the curve's symmetry. Unequal factors usually leave an order of 2, or 1 if it was odd, so an oval's petal is half of it or all of it, however many loops that holds. For an oval band of equal loops, weave the round curve between ellipses.
 - A band's copies share out one gap evenly. Where stretching has lowered the order from n, before any stretch, to m, they share out m/n of a gap, with any count, spacing or pins. So a slight stretch leaves them as far apart as they were. A stretched circle's copies share out a whole gap.
-- A pin's place is the nearest point of the outer outline, or the first along the frame on a tie. Where the frame lingers on that point, as at a sharp corner round a rounded one, it's the middle of that run. Pins at one place count as one.
-- Pins cut the frame into stretches, numbered from the first pin at or after its start. Each has a whole number of equal gaps. Without pins there's one stretch, and the curve's angle 0 is at the frame's start.
+- A pin's place is the nearest point of the outer outline, or the first along the frame on a tie. Where the frame lingers on that point, as at a sharp corner round a rounded one, it's the middle of that run.
+- Places that all but coincide count as one. They're taken in order from the frame's start, and each is dropped if it's within the tolerance of the last one kept, measured along the outer outline. Then, if several remain, the last is dropped if it's that near the first.
+- The places that are kept cut the frame into stretches, numbered from the first at or after its start. Each has a whole number of equal gaps. Without pins there's one stretch, and the curve's angle 0 is at the frame's start.
 - With a spacing, each stretch gets the nearest number of gaps, with halves up, and at least 1.
 - With a count, which is the curve's own by default, each stretch gets one gap. The rest go in turn to the stretch whose gaps are widest, the first on a tie. A count below the number of stretches is refused.
 
@@ -132,7 +133,7 @@ These hold whenever the call gives an answer. That good input gets one is only t
 - **Suggestions** are exactly the pairs that the kit can build whose teeth first line up again after the petals asked for, with the fewest laps first. That each is listed once is only tested. A kit is refused only if a gear has fewer than one tooth.
 - **A suggestion's curve** has those petals as its symmetry, and those laps as its period, for any pen offset and `radius_per_tooth` but 0.
 - **A traced polyline,** and each strand of a band, ends on its first point. Neither a polyline nor a band exceeds `max_points`, and a band has `strands_per_copy` strands, at least one, for each copy that was asked for.
-- **A band's `gaps`** are each at least 1, and add up to your count if you gave one. There are no more stretches than pins, or just one without any. It's only tested that each pin's place starts a stretch, that each stretch gets its right share, and that the default count is the symmetry's order.
+- **A band's `gaps`** are each at least 1, and add up to your count if you gave one. There are no more stretches than pins, or just one without any. It's only tested which places are kept, that each of those starts a stretch, that each stretch gets its right share, and that the default count is the symmetry's order.
 - **Each petal of a copy is drawn once.** What's proved is the plan: it gives every petal to just one strand, once, and brings each strand back to its first. It's only tested that the strands follow that plan, and draw as many petals as `gaps` says.
 - **Sizes.** Without `max_points`, neither a polyline nor a band has more than 10,000,000 points. Nor has a circle, an ellipse, a scalloped outline or a rectangle, each of which has just the number of points that its sides call for. The memory that's used on the way isn't proved.
 
@@ -149,6 +150,6 @@ All the floating-point geometry is tested against plain models, on generated and
 - Outlines have their shapes, and a frame is spaced by distance. Outlines that touch, cross or fold are refused. Closing either outline, or both, leaves a frame as it was. NOTES.md has the exceptions, which take an outline that ends on its first point twice.
 - A band's copies are evenly shifted, drawn once, reach both outlines and stay between them, segments as well as points.
 - A band's tolerance is an aim. Each strand is tested to be within twice its value of the true fitted curve, and that curve of it. Strands are also tested to reach the tips of hairpins, and to follow a pen that grazes its center. A run along the inner outline, where the pen goes through its center, is tested for its length.
-- With any count, spacing or pins, each copy has its curve's petal once in every gap, to within twice the tolerance, and the first copy has a tip at every pin. Pins' places are tested against a search of every side, and on outlines of up to 90,000 points a side, and halves and ties against exact arithmetic.
+- With any count, spacing or pins, each copy has its curve's petal once in every gap, to within twice the tolerance, and the first copy has a tip that near every pin's place. Places are tested against a search of every side, and on outlines of up to 90,000 points a side. Halves, ties and the dropping of places are tested against exact arithmetic.
 - Without pins, a band with its curve's own count is the same to the last bit as before petals could be chosen. Two such bands are kept as fingerprints.
 - Tracing and weaving come to an end, and don't panic. Some indexes and sums are checked at run time.

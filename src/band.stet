@@ -20,6 +20,7 @@ pub data Band {
 //
 // `petals` squeezes or stretches that pattern to another gap. The first copy has a tip at the point
 // of the outer outline that's nearest to each pin, and each stretch between pins has its own gap.
+// Such points that are within the tolerance of each other share a tip.
 //
 // The tolerance is how smooth the strands aim to be, and max_points limits them all together.
 pub fn Band.weave(
@@ -50,7 +51,10 @@ pub fn Band.weave(
   claim if succeeds and petals is :own { result.gaps.sum() == curve.petals }
 
   if copies < 1 { fail :too_few_copies(copies) }
-  layout = Layout.of(frame, pins, petals, curve.petals, most_petals(curve, max_points))
+
+  // A finer tolerance is refused below. Until then, a pin that's repeated still counts once.
+  near = tolerance.max_ignoring_nan(frame.resolution)
+  layout = Layout.of(frame, pins, near, petals, curve.petals, most_petals(curve, max_points))
     else fail :too_many_points(max_points)
 
   // A wave that's smooth in the widest gaps stays smooth when it's squeezed into the others.

@@ -13,8 +13,14 @@ pub type Petals = own | count(Int) | spacing(F64)
 pub data Layout { places: List<F64>, lengths: List<F64>, gaps: List<Int> }
 
 // Returns none if there would be more than `most` petals.
-pub fn Layout.of(frame: Frame, pins: [Point], petals: Petals, own: Int, most: Int) -> Layout?
-    fails Problem {
+pub fn Layout.of(
+  frame: Frame,
+  pins: [Point],
+  tolerance: F64,
+  petals: Petals,
+  own: Int,
+  most: Int,
+) -> Layout? fails Problem {
   claim if succeeds and result is some(layout) {
     1 <= layout.gaps.size <= max(pins.size, 1)
       and (every count in layout.gaps { count >= 1 })
@@ -25,7 +31,7 @@ pub fn Layout.of(frame: Frame, pins: [Point], petals: Petals, own: Int, most: In
       }
   }
 
-  places = rim.places(frame, pins)
+  places = rim.places(frame, pins, tolerance)
   lengths = stretch_lengths(places, frame.length)
   gaps = match petals {
     :own => gaps_by_count(lengths, frame.slack(), own, most)

@@ -1,7 +1,7 @@
 import ./outline { Outline }
 
 fn lay_out(frame: Frame, pins: [Point], petals: Petals) -> Layout {
-  Layout.of(frame, pins, petals, 8, 1_000_000) else panic("there's room")
+  Layout.of(frame, pins, frame.resolution, petals, 8, 1_000_000) else panic("there's room")
 }
 
 test "pins at a border's corners cut it into its four sides, from the top" {

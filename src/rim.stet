@@ -4,8 +4,9 @@ import ./frame { Frame }
 import ./plane { Point }
 import ./problem { Problem }
 
-// The pins' places in order, each once. One that's within rounding of the end is at the start.
-pub fn places(frame: Frame, pins: [Point]) -> List<F64> fails Problem {
+// The pins' places in order, without any that's within the tolerance of the last one kept, along
+// the outer outline. One that's within rounding of the end is at the start.
+pub fn places(frame: Frame, pins: [Point], tolerance: F64) -> List<F64> fails Problem {
   claim if succeeds { result.size <= pins.size }
 
   if pins.first_where(pin => not pin.is_finite()) is some(pin) { fail :pin_not_finite(pin) }
@@ -14,13 +15,19 @@ pub fn places(frame: Frame, pins: [Point]) -> List<F64> fails Problem {
   (rim, near) = (Rim(frame), frame.slack() / frame.length)
   found =
     pins.map(pin => rim.place_of(pin)).map(place => if place < 1.0 - near { place } else { 0.0 })
-  var distinct = List<F64>()
+
+  // Rounding shouldn't decide a tie, nor leave a place twice the tolerance from its tip.
+  close = tolerance + min(frame.slack(), tolerance / 2)
+  var kept = List<F64>(), last = 0.0
   for place in found.sorted() {
-    if distinct.last() is some(last) and place - last <= near { continue }
-    distinct.push(place)
+    distance = rim.distance_to(place)
+    if not kept.is_empty() and distance - last <= close { continue }
+    kept.push(place)
+    last = distance
   }
 
-  distinct
+  if kept.size > 1 and rim.length() - last + rim.distance_to(kept[0]) <= close { _ = kept.pop() }
+  kept
 }
 
 // The frame may linger on a corner, and so leave it later than it arrives. `distance` is from the
@@ -52,6 +59,18 @@ fn Rim.new(frame: Frame) -> Rim {
 }
 
 fn Rim.sides(self) -> Int { @corners.size - 1 }
+
+fn Rim.length(self) -> F64 { @corners[@sides()].distance }
+
+// How far it is along the outer outline, from the first corner to a place in the first lap.
+fn Rim.distance_to(self, place: F64) -> F64 {
+  side = @corners.partition_point(corner => corner.arrives <= place) - 1
+  from = @corners[side]
+  if place <= from.leaves { return from.distance }
+  to = @corners[side + 1]
+  from.distance
+    + (to.distance - from.distance) * ((place - from.leaves) / (to.arrives - from.leaves))
+}
 
 // A point that's nearer to a pin than those on either side of it are. It's `share` of the way along
 // a side, and `excess` is what Rim.excess gives.

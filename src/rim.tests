@@ -5,6 +5,8 @@ fn point(x: F64, y: F64) -> Point { Point { x, y } }
 
 fn ring() -> Frame { Frame.around(Outline.circle(20.0), Outline.circle(30.0)) }
 
+fn places_of(frame: Frame, pins: [Point]) -> List<F64> { places(frame, pins, frame.resolution) }
+
 fn are_near(found: [F64], expected: [F64]) -> Bool {
   found.size == expected.size
     and List.filled_by(found.size, i => found[i] - expected[i]).all(error => error.abs() < 1e-12)
@@ -18,18 +20,18 @@ test "places are in order, and pins at one place count as one" {
     point(0.0, 30.0),
     point(30.0, -1e-13),
   ]
-  expect are_near(places(ring(), pins), [0.0, 0.25, 0.75])
+  expect are_near(places_of(ring(), pins), [0.0, 0.25, 0.75])
 }
 
 test "of equally near points, the first along the frame is taken" {
-  expect are_near(places(ring(), [origin]), [0.5 / 360])
+  expect are_near(places_of(ring(), [origin]), [0.5 / 360])
 }
 
 test "so it is where the frame starts at one of them, in the middle of a side" {
   sides = each(3..40)
   corners = Outline.circle(30.0, sides).points.map(p => p.rotate(direction(0.5 / F64(sides))))
   frame = Frame.around(Outline.circle(5.0, 7), Outline { points: corners })
-  expect are_near(places(frame, [origin]), [0.0])
+  expect are_near(places_of(frame, [origin]), [0.0])
 }
 
 test "a point just past a corner doesn't tie with it" {
@@ -39,12 +41,12 @@ test "a point just past a corner doesn't tie with it" {
     (point(100.0, 9.999999), point(20.0, 9.999999)),
   )
 
-  expect (frame.point_at(places(frame, [pin])[0], 1.0) - nearest).length() < 1e-12
+  expect (frame.point_at(places_of(frame, [pin])[0], 1.0) - nearest).length() < 1e-12
 }
 
 test "a pin may be any distance away" {
   far = each(100.0, 1e15, 1e200, F64.max_value())
-  expect are_near(places(ring(), [point(0.0, far), point(-far, -far)]), [0.25, 0.625])
+  expect are_near(places_of(ring(), [point(0.0, far), point(-far, -far)]), [0.25, 0.625])
 }
 
 fn restarted(shape: Outline, skipped: Int, turn: Point) -> Outline {
@@ -56,7 +58,7 @@ test "a place is in the middle of a run, wherever in that run the frame starts" 
   inner = restarted(Outline.rectangle(30.0, 10.0, 4.0, 4), skipped, turn)
   outer = restarted(Outline.rectangle(40.0, 20.0, 0.0, 4), skipped, turn)
   frame = Frame.point_to_point(inner, outer)
-  found = places(
+  found = places_of(
     frame,
     [point(20.0, 10.0), point(20.0, 50.0), point(50.0, 10.0)].map(p => p.rotate(turn)),
   )
@@ -69,7 +71,7 @@ test "no point of the outline is nearer to a pin than its place" (radii: [u8; 23
   points = List.filled_by(23, i => direction(F64(i) / 23) * (2.0 + F64(radii[i])))
   frame = Frame.around(Outline.circle(1.0, 5), Outline { points })
   pin = point(F64(x), F64(y)) * each(0.1, 3.0)
-  found = (frame.point_at(places(frame, [pin])[0], 1.0) - pin).length()
+  found = (frame.point_at(places_of(frame, [pin])[0], 1.0) - pin).length()
   for i, from in points {
     expect found <= distance_to_chord(pin - from, points[(i + 1) % 23] - from) + 1e-9
   }

@@ -26,8 +26,8 @@ fn joins_quickly(corners: Int, degrees: F64) {
 // Likewise, unless each pin is compared with every side, or each stretch with all the rest.
 fn pins_quickly(sides: Int) {
   start = Clock.monotonic()
-  outer = Outline.circle(30.0, sides)
-  frame = Frame.around(Outline.circle(20.0, sides), outer)
+  outer = Outline.circle(4000.0, sides)  // Its points are further apart than the tolerance.
+  frame = Frame.around(Outline.circle(3990.0, sides), outer)
   curve = Gears { stages: [Stage { track: :inside(96), wheel: 36, pen_offset: 20.0 }] }.curve()
   band = Band.weave(curve, frame, 1, 0.1, petals: :count(sides + sides / 2), pins: outer.points)
   if band.gaps != List.filled_by(sides, i => if i < sides / 2 { 2 } else { 1 }) {
