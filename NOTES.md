@@ -42,7 +42,7 @@ None.
 - Outlines that run opposite ways can be joined point to point. Their first points are joined, and the rest are counted the same way round.
 - Outlines whose counts differ by two or more can't be joined point to point, even if all of the extra points repeat the first. The refusal gives the counts as they were written.
 - Where the counts are equal and only one outline ends on its first point, that point counts, and is joined to the other's last.
-- Where outlines run opposite ways and both end on their first point twice or more, only the last repeat is left out, or if that makes no frame, as many as both have. So they can be out of step, and then the frame is slanted or refused. That's kept because a frame that has been given has to stay the same.
+- Where outlines run opposite ways and both end on their first point, one of them twice or more, only the last repeat is left out, or if that makes no frame, as many as both have. So they can be out of step, and then the frame is slanted or refused. That's kept because a frame that has been given has to stay the same.
 - `Frame.around` follows a ray at each corner of either outline. Between those, it joins points that are equally far along the two sides.
 - Petals and copies are spaced evenly within each stretch, by distance along the outlines, and not by angle.
 - With pins and no count or spacing, the curve's own count is refused if it's below the number of stretches.

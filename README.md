@@ -112,10 +112,19 @@ Lengths are in any one unit. Angles are in degrees, from the x axis toward the y
 - With a spacing, each stretch gets the nearest number of gaps, with halves up, and at least 1.
 - With a count, which is the curve's own by default, each stretch gets one gap. The rest go in turn to the stretch whose gaps are widest, the first on a tie. A count below the number of stretches is refused.
 
+## Odd cases
+
+- A pen that goes through its center may run either way along the inner outline, so two curves of one shape can give different bands.
+- A figure of eight's copies can coincide. It has order 1, so with an even number of copies, half lie on the other half.
+- Outlines that run opposite ways and both end on their first point, one of them twice or more, may give a slanted frame or be refused. A sharp or round-ended rectangle can end that way by its shape. Have both run the same way to avoid it.
+- A frame always runs the way that angles grow, whichever way its outlines do, and `gaps` is listed in that order.
+- A `radius_per_tooth` of 0 or less is an ordinary length. At 0 only the pen offsets are left, and below it each wheel's center is on the opposite side.
+
 ## Limits
 
 A few nested gears can take billions of turns to close, so sizes are limited. A point takes 16 bytes, and a few million take a second or two.
 - `curve.trace` and `Band.weave` fail with `too_many_points` rather than make more than `max_points`. That's 10,000,000 unless you pass another number, smaller or larger. A band's strands count together, whatever its count or spacing.
+- Refusing a band can take ten seconds and a gigabyte. Tens of thousands of scallops, or of pins near a circle's center, are slow.
 - `Outline.circle`, `.ellipse`, `.scalloped` and `.rectangle` fail at once with `outline_too_large` rather than make more than 10,000,000 points. An outline of your own points has no limit, and a frame takes outlines of any size.
 - A stretch fails with `not_finite` if the arms would be too long, with those that turn multiplied by the larger factor.
 - A curve can be stretched any number of times, and steps that undo each other bring back its symmetry. Factors such as 1/0.95 are rounded, so the products along x and y count as equal if they differ by at most 4.4e-16 of their size for each stretch with unequal factors, or by 3.6e-15 if that's more. So after 10,000 of those, an oval has to be 4.5e-12 out of round to count as one, and one that's a billionth out counts for over 2,000,000. The finest tolerance of a curve that counts as round again grows likewise.

@@ -118,3 +118,9 @@ test "a nested wheel lengthens the period only if its own spin shows" {
 
   expect Gears { stages }.curve().period == Ratio(period)
 }
+
+test "a radius per tooth of 0 or less is an ordinary length" {
+  gears = Gears { ..pair(:inside(96), 36, 20.0), radius_per_tooth: each(0.0, -0.5) }
+  curve = gears.curve()
+  expect distance(curve.point_at(0.3), rolled(gears, 0.3 * as_float(curve.period))) < 1e-9
+}

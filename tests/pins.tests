@@ -158,3 +158,12 @@ test "a tolerance that's longer than the outline leaves just the first place" {
   band = Band.weave(gears(), ring(), 1, each(1000.0, F64.infinity()), pins: pins)
   expect band.gaps == [8] and has_even_tips(band.strands, 8, 45.0)
 }
+
+test "gaps are listed the way that angles grow, even if both outlines run the other way" {
+  frame = Frame.point_to_point(
+    polygon([(15, 5), (15, -5), (-15, -5), (-15, 5)]),
+    polygon([(20, 10), (20, -10), (-20, -10), (-20, 10)]),
+  )
+
+  expect weave(frame, 1, :spacing(10.0), corners(20.0, 10.0)).gaps == [4, 2, 4, 2]
+}
