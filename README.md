@@ -154,7 +154,7 @@ All the floating-point geometry is tested against plain models, on generated and
 - The pen is where rolling wheels would put it. Its path repeats after the period and no sooner, and has the symmetry that's reported.
 - `point_at` is tested against exact integer arithmetic, for speeds up to 2⁶³ and fractions of either sign, and on arms that all but cancel.
 - A curve is drawn once, and its polyline and the true curve are within the tolerance of each other. Each segment is checked against a bound on its error as it's made, and that bound is tested too.
-- Each point of a stretched curve is the original's, moved about the center. Its symmetry, its trace and a band's first copy are those of arms that draw the same path. A stretch that's too slight to see moves no copy. Factors of 1 and 1 change nothing, to the last bit, and a trace and a pinned band from before curves could be stretched are kept as fingerprints.
+- Each point of a stretched curve is the original's, moved about the center. Its symmetry, its trace and a band's first copy are those of arms that draw the same path. A star's copies stay where they were under a stretch that's too slight to see, in a band of as many loops. Factors of 1 and 1 change nothing, to the last bit, and a trace and a pinned band from before curves could be stretched are kept as fingerprints.
 - Up to 10,000 stretches in a row bring back a curve's symmetry if they undo each other, and leave an oval an oval. Their rounding stays within what a trace allows for.
 - Outlines have their shapes, and a frame is spaced by distance. Outlines that touch, cross or fold are refused. Closing either outline, or both, leaves a frame as it was. NOTES.md has the exceptions, which take an outline that ends on its first point twice.
 - A band's copies are evenly shifted, drawn once, reach both outlines and stay between them, segments as well as points.
