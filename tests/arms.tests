@@ -26,6 +26,14 @@ test "arms that have no length, or cancel, don't lengthen the period" {
   expect curve.period == Ratio(1, 6) and curve.symmetry == :circle
 }
 
+test "an angle is taken as exact, so 180.1 degrees cancels 0.1 but not 36000.1" {
+  canceled = Curve([arm(2.0, 1, 180.1), arm(2.0, 1, 0.1), arm(5.0, 6)])
+  expect canceled.period == Ratio(1, 6) and canceled.symmetry == :circle
+
+  left_over = Curve([arm(2.0, 1, 180.1), arm(2.0, 1, 36000.1), arm(5.0, 6)])
+  expect left_over.period == Ratio(1) and left_over.symmetry == :order(5)
+}
+
 test "a tiny arm still counts" {
   expect Curve([arm(1e-30, 1), arm(5.0, 6)]).period == Ratio(1)
 }

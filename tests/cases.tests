@@ -37,7 +37,7 @@ pub fn has_even_tips(strands: [List<Point>], count: Int, degrees: F64) -> Bool {
   found.size == count and expected.all(p => found.any(tip => distance(p, tip) <= 0.02))
 }
 
-pub fn refusal(make: fn() -> Band fails Problem) -> Text {
+pub fn refusal<T>(make: fn() -> T fails Problem) -> Text {
   _ = make() catch problem { return "{problem}" }
   "it wasn't refused"
 }

@@ -64,3 +64,12 @@ test "a stretch that's too slight to see moves no copy" (
     expect stay_near_any(strands_of(after, number).flatten(), strands_of(before, number), 0.1)
   }
 }
+
+test "the second of two copies of a figure of eight lies on the first" {
+  eight = Curve([arm(1.0, 1), arm(1.0, -1), arm(0.5, 2), arm(-0.5, -2)])
+  expect eight.symmetry == :order(1)
+
+  band = Band.weave(eight, ring(), 2, 0.01)
+  off_the_edge = strands_of(band, 1).flatten().filter(p => p.length() > 20.01)
+  expect not off_the_edge.is_empty() and stay_near_any(off_the_edge, strands_of(band, 0), 0.02)
+}

@@ -167,3 +167,42 @@ test "gaps are listed the way that angles grow, even if both outlines run the ot
 
   expect weave(frame, 1, :spacing(10.0), corners(20.0, 10.0)).gaps == [4, 2, 4, 2]
 }
+
+test "an oval's own count is too few for four pins, which the round curve takes" {
+  pins = [point(30.0, 0.0), point(0.0, 30.0), point(-30.0, 0.0), point(0.0, -30.0)]
+  expect weave(ring(), 1, :own, pins).gaps == [2, 2, 2, 2]
+
+  oval = gears().stretched(1.0, 0.999)
+  expect refusal(() => Band.weave(oval, ring(), 1, 0.01, pins: pins))
+    == "a count of 2 is too few for 4 stretches between pins, which need a petal each"
+  expect Band.weave(oval, ring(), 1, 0.01, petals: :count(6), pins: pins).gaps == [2, 2, 1, 1]
+}
+
+// The round end and the reversed corner both end on their first points, so a pair is left out.
+test "a round-ended outline in a sharp one that runs the other way has its corners out of step" {
+  (radius, is_reversed, gaps) = each(
+    (81.0, false, [21, 13, 21, 13]),
+    (81.0, true, [19, 15, 19, 15]),
+    (80.999, false, [21, 13, 21, 13]),
+    (80.999, true, [21, 13, 21, 13]),
+  )
+
+  var outer = Outline.rectangle(281.0, 194.0)
+  if is_reversed { outer.points[1..].reverse() }
+  frame = Frame.point_to_point(Outline.rectangle(249.0, 162.0, radius), outer)
+  expect weave(frame, 1, :spacing(12.0), corners(140.5, 97.0)).gaps == gaps
+}
+
+test "moving a frame and its pins moves the band likewise" {
+  center = point(100.0, -50.0)
+  (inner, outer) = (Outline.circle(20.0), Outline.circle(30.0))
+  frame = Frame.around(placed(inner, 0.0, center), placed(outer, 0.0, center), center)
+  band = weave(frame, 2, :count(12), [point(130.0, -50.0), point(100.0, -20.0)])
+  expect band.gaps == [3, 9] and band.strands_per_copy == 3 and band.strands.size == 6
+
+  unmoved = weave(ring(), 2, :count(12), [point(30.0, 0.0), point(0.0, 30.0)])
+  for i, strand in band.strands {
+    expected = unmoved.strands[i].map(p => p + center)
+    expect stay_near_any(strand, [expected], 0.02) and stay_near_any(expected, [strand], 0.02)
+  }
+}

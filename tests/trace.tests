@@ -155,3 +155,14 @@ test "a curve that's too long to trace still has its period, symmetry and points
   expect curve.period == Ratio(9_721_631) and curve.symmetry == :order(1)
   expect distance(curve.point_at(0.25), pen_at(gears.arms(), 9_721_631.0 / 4)) < 1e-5
 }
+
+test "a pen that swings along a line is traced there and back" {
+  curve = pair(:inside(96), 48, 48.0).curve()
+  expect curve.period == Ratio(1) and curve.symmetry == :order(2)
+
+  polyline = curve.trace(0.01)
+  (right, left) = (point(96.0, 0.0), point(-96.0, 0.0))
+  expect distance(polyline[0], right) < 1e-9 and polyline.first() == polyline.last()
+  expect stay_near(polyline, [right, left], 1e-9) and stay_near([left], polyline, 1e-9)
+  expect segment_lengths(polyline).sum().is_near(384.0, 0.04)
+}
