@@ -10,16 +10,16 @@ import ./wave { Anchor, Wave, finest_tolerance, most_petals }
 pub data Band {
   strands: List<List<Point>>,  // Each is a polyline that ends on its first point.
   strands_per_copy: Int = 1,   // The first copy's strands come first, and so on.
-  gaps: List<Int> = [],        // How many each stretch has. They add up to a copy's petals.
+  gaps: List<Int> = [],        // How many each section has. They add up to a copy's petals.
 }
 
-// The curve's angle about its center becomes distance round the frame, and its radius is stretched
+// The curve's angle about its center becomes distance round the frame, and its radius is magnified
 // to reach from the inner outline to the outer. The copies share out the gap from one petal to the
 // next, since a shift by a whole petal would draw the same line again. If a stretch has joined
 // several petals into one, they share out the part of the gap that one of those took.
 //
-// `petals` squeezes or stretches that pattern to another gap. The first copy has a tip at the point
-// of the outer outline that's nearest to each pin, and each stretch between pins has its own gap.
+// `petals` narrows or widens that pattern to another gap. The first copy has a tip at the point
+// of the outer outline that's nearest to each pin, and each section between pins has its own gap.
 // Such points that are within the tolerance of each other share a tip.
 //
 // The tolerance is how smooth the strands aim to be, and max_points limits them all together.
@@ -48,17 +48,17 @@ pub fn Band.weave(
 
   claim if succeeds { result.gaps.size <= max(pins.size, 1) }
   claim if succeeds and petals is :count(count) { result.gaps.sum() == count }
-  claim if succeeds and petals is :own { result.gaps.sum() == curve.petals }
+  claim if succeeds and petals is :own { result.gaps.sum() == curve.own_count }
 
   if copies < 1 { fail :too_few_copies(copies) }
 
   // A finer tolerance is refused below. Until then, a pin that's repeated still counts once.
   near = tolerance.max_ignoring_nan(frame.resolution)
-  layout = Layout.of(frame, pins, near, petals, curve.petals, most_petals(curve, max_points))
+  layout = Layout.of(frame, pins, near, petals, curve.own_count, most_petals(curve, max_points))
     else fail :too_many_points(max_points)
 
   // A wave that's smooth in the widest gaps stays smooth when it's squeezed into the others.
-  lap = layout.widest(curve.petals)
+  lap = layout.widest(curve.own_count)
   finest =
     max(frame.resolution, finest_tolerance(curve, frame.width, lap - frame.length, max_points))
   if not (tolerance >= finest) { fail :tolerance_too_fine(finest) }
@@ -68,7 +68,7 @@ pub fn Band.weave(
 
   // Half of the tolerance is for unrolling the curve, and half for bending it round the frame.
   size = Point { x: lap, y: frame.width }
-  wave = Wave(curve, layout.petals(), size, tolerance / 2, max_points, anchor)
+  wave = Wave(curve, layout.count(), size, tolerance / 2, max_points, anchor)
   strands = draw_copies(wave, pinned else frame, copies, curve.spread, tolerance / 2, max_points)
     else fail :too_many_points(max_points)
   Band { strands, strands_per_copy: wave.route.strands(), gaps: layout.gaps }
@@ -92,7 +92,7 @@ fn draw_copies(
 
   var strands = List<List<Point>>(), room = max_points
   for i in 0..copies {
-    shift = spread * F64(i) / F64(copies) / F64(wave.route.petals)
+    shift = spread * F64(i) / F64(copies) / F64(wave.route.count)
     for number in 0..wave.route.strands() {
       strand = try frame.fit(wave.spots(number, shift), tolerance, room)
       room -= strand.size

@@ -13,7 +13,7 @@ import ./problem { Problem }
 import ./ratio { Ratio }
 import ./scale { Scale, least_slack, unscaled }
 
-// An arm turns about the tip of the one before it. Its speed is in turns for each turn of the
+// An arm turns about the end of the one before it. Its speed is in turns for each turn of the
 // drive. Both speed and angle are measured against the paper, so the order of arms doesn't matter.
 pub data Arm { length: F64, speed: Ratio, start_degrees: F64 = 0.0 }
 
@@ -31,16 +31,16 @@ pub type Curve {
   // It's about the center, in units of the reach, so that no size overflows or underflows. A petal
   // takes one unit of time.
   internal motion: Motion,
-  internal petals: Int,
-  internal stride: Int,    // Each petal is drawn stride/petals of a turn on from the last.
-  internal spread: F64,    // The part of a gap between petals that a band's copies share out.
-  internal rounding: F64,  // A bound on the rounding error in a traced point.
-  internal noise: F64,     // The same for a point of the motion, which the center doesn't affect.
-  hands: List<Hand>,       // The motion's rotors again, but precise enough for any one point.
+  internal own_count: Int,  // Its petals. A band may have another count.
+  internal stride: Int,     // Each petal is drawn stride/own_count of a turn on from the last.
+  internal spread: F64,     // The part of a gap between petals that a band's copies share out.
+  internal rounding: F64,   // A bound on the rounding error in a traced point.
+  internal noise: F64,      // The same for a point of the motion, which the center doesn't affect.
+  hands: List<Hand>,        // The motion's rotors again, but precise enough for any one point.
   // What it was made from, so that another stretch can start afresh.
   arms: List<Arm>,
   scaling: Scale,
-} where 0 <= stride < petals
+} where 0 <= stride < own_count
 
 pub fn Curve.new(arms: [Arm]) -> Curve fails Problem {
   claim if succeeds {
@@ -81,11 +81,11 @@ fn Curve.scaled(arms: [Arm], scaling: Scale) -> Curve fails Problem {
   if not (2 * total_length).is_finite() { fail :not_finite }
   if not arms.all(arm => arm.start_degrees.is_finite()) { fail :not_finite }
 
-  var tips = tips_by_speed(arms)
-  center = tips.swap_remove(ratio.zero) else origin
-  if tips.is_empty() { fail :pen_never_moves }
+  var sums = sums_by_speed(arms)
+  center = sums.swap_remove(ratio.zero) else origin
+  if sums.is_empty() { fail :pen_never_moves }
 
-  speeds = tips.keys()
+  speeds = sums.keys()
   prove every speed in speeds {
     any arm in arms { arm.speed == speed and arm.length != 0.0 }
   }
@@ -94,7 +94,7 @@ fn Curve.scaled(arms: [Arm], scaling: Scale) -> Curve fails Problem {
   own_order = closure.symmetry_order()
   proof period_carries_over(arms, speeds, closure)
   proof symmetry_carries_over(arms, speeds, closure, own_order)
-  starts = tips.values()
+  starts = sums.values()
   (order, cycles, slack) = if scaling.is_uniform() {
     (own_order, closure.cycles[0], scaling.slack())
   } else if scaling.circles(starts, closure.cycles) is some(circles) {
@@ -104,11 +104,11 @@ fn Curve.scaled(arms: [Arm], scaling: Scale) -> Curve fails Problem {
     (own_order.gcd(2), closure.cycles[0], least_slack)
   }
 
-  petals = max(order, 1)
-  own_reach = starts.sum(tip => tip.x.hypot(tip.y))
+  own_count = max(order, 1)
+  own_reach = starts.sum(sum => sum.x.hypot(sum.y))
   reach = scaling.longest(own_reach)
   rotors = List.filled_by(starts.size, i => {
-    Rotor { start: starts[i] / own_reach, turns: F64(closure.cycles[i]) / F64(petals) }
+    Rotor { start: starts[i] / own_reach, turns: F64(closure.cycles[i]) / F64(own_count) }
   })
 
   groups = arms.group_by(arm => arm.speed)
@@ -126,9 +126,9 @@ fn Curve.scaled(arms: [Arm], scaling: Scale) -> Curve fails Problem {
     center,
     reach,
     motion: Motion { rotors, aspect: scaling.aspect() },
-    petals,
-    stride: cycles.floor_mod(petals),
-    spread: if petals < own_order { F64(petals) / F64(own_order) } else { 1.0 },
+    own_count,
+    stride: cycles.floor_mod(own_count),
+    spread: if own_count < own_order { F64(own_count) / F64(own_order) } else { 1.0 },
     rounding: 2 * rounding_of_sum(longest) + in_angles + scaling.noise(slack) * reach,
     noise: (2 * rounding_of_sum(turning) + in_angles) / reach + scaling.noise(slack),
     hands,
@@ -154,16 +154,16 @@ pub fn Curve.trace(self, tolerance: F64, max_points: Int = point_limit) -> List<
   if not (tolerance >= 2 * @rounding) { fail :tolerance_too_fine(2 * @rounding) }
   if not @rounding.is_finite() { fail :not_finite }  // Sampling would never end.
   if max_points < 1 { fail :too_many_points(max_points) }
-  petal = @motion.sample((tolerance - @rounding) / @reach, (max_points - 1) / @petals)
+  petal = @motion.sample((tolerance - @rounding) / @reach, (max_points - 1) / @own_count)
     else fail :too_many_points(max_points)
 
-  var points = List<Point>(), place = 0
-  for done in 0..@petals {
+  var points = List<Point>(), steps_round = 0
+  for done in 0..@own_count {
     invariant points.size == done * (petal.size - 1)
 
-    placement = direction(F64(place) / F64(@petals)) * @reach
+    placement = direction(F64(steps_round) / F64(@own_count)) * @reach
     for sample in petal[..petal.size - 1] { points.push(@center + sample.point.rotate(placement)) }
-    place = (place - @petals + @stride).floor_mod(@petals)
+    steps_round = (steps_round - @own_count + @stride).floor_mod(@own_count)
   }
 
   points.push(points[0])
@@ -176,7 +176,7 @@ pub proof fn trace_is_limited_by_default(curve: Curve, tolerance: F64) {
 
 // Arms of one speed act as a single arm. One that comes to nothing is left out, since its speed
 // would lengthen the period, and the pen would go over the curve again.
-fn tips_by_speed(arms: [Arm]) -> Map<Ratio, Point> {
+fn sums_by_speed(arms: [Arm]) -> Map<Ratio, Point> {
   claim every speed, _ in result {
     any arm in arms { arm.speed == speed and arm.length != 0.0 }
   }
@@ -185,30 +185,30 @@ fn tips_by_speed(arms: [Arm]) -> Map<Ratio, Point> {
     if arm.is_alone_in(arms) { result.has(arm.speed) }
   }
 
-  var tips = Map<Ratio, Point>()
+  var sums = Map<Ratio, Point>()
   groups = arms.group_by(arm => arm.speed)
   for speed, group in groups {
-    invariant every kept, _ in tips {
+    invariant every kept, _ in sums {
       any arm in arms { arm.speed == kept and arm.length != 0.0 }
     }
 
     invariant every arm in arms {
-      if arm.is_alone_in(arms) and not _rest.has(arm.speed) { tips.has(arm.speed) }
+      if arm.is_alone_in(arms) and not _rest.has(arm.speed) { sums.has(arm.speed) }
     }
 
-    var tip = origin
-    for arm in group { tip += arm.heading() * arm.length }
+    var sum = origin
+    for arm in group { sum += arm.heading() * arm.length }
 
     // It takes two to cancel, so only then do the floats decide.
     with_length = group.count(arm => arm.length != 0.0)
     prove identical(group, arms.filter(arm => arm.speed == speed))
     prove with_length == arms.count(other => other.speed == speed and other.length != 0.0)
-    if with_length == 1 or (with_length > 1 and tip.x.hypot(tip.y) > rounding_of_sum(group)) {
-      tips[speed] = tip
+    if with_length == 1 or (with_length > 1 and sum.x.hypot(sum.y) > rounding_of_sum(group)) {
+      sums[speed] = sum
     }
   }
 
-  tips
+  sums
 }
 
 // A bound on the rounding error in putting these arms end to end.

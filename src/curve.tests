@@ -4,7 +4,7 @@ test "a curve's rounding covers its motion's, however fast an arm is" {
   curve = Curve(speeds.map(speed => Arm { length: 1.0, speed: Ratio(speed) }))
   for i in 0..101 {
     fraction = F64(i) / 101
-    rough = curve.motion.position(fraction * F64(curve.petals)) * curve.reach
+    rough = curve.motion.position(fraction * F64(curve.own_count)) * curve.reach
     expect (rough - curve.point_at(fraction)).length() <= curve.rounding
   }
 }

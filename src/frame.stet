@@ -94,10 +94,10 @@ fn Frame.of_rungs(given: [Rung], resolution: F64) -> Frame fails Problem {
   var rungs = List<Rung>(), length = 0.0, width = 0.0
   for i, rung in given {
     if rung.span().length() <= resolution { fail :outlines_not_nested }
-    gap = rung.distance_to(given[(i + 1) % given.size])
-    if gap <= resolution { continue }
+    step = rung.distance_to(given[(i + 1) % given.size])
+    if step <= resolution { continue }
     rungs.push(Rung { ..rung, along: length })
-    length += gap
+    length += step
     width = max(width, rung.span().length())
   }
 
@@ -113,7 +113,7 @@ internal fn Frame.slack(self) -> F64 { @resolution + F64(@rungs.size) * F64.epsi
 pub data Spot { along: F64, across: F64 }
 
 // A spot, as a share of the way through a cell. Cells go on counting from one lap to the next.
-data Place { cell: Int, share: F64, across: F64 }
+data CellSpot { cell: Int, share: F64, across: F64 }
 
 fn Frame.rung(self, number: Int) -> Rung {
   rung = @rungs[number.floor_mod(@rungs.size)]
@@ -125,21 +125,21 @@ internal fn Frame.outer_marks(self) -> List<(Point, F64)> {
   List.filled_by(@rungs.size + 1, i => (@rung(i).outer, @rung(i).along))
 }
 
-fn Frame.locate(self, spot: Spot) -> Place {
+fn Frame.locate(self, spot: Spot) -> CellSpot {
   lap = spot.along.floor().to_int() else panic("a spot is finite")
   along = spot.along - F64(lap)
   cell = @rungs.partition_point(rung => rung.along <= along) - 1
   (start, end) = (@rung(cell).along, @rung(cell + 1).along)
-  Place {
+  CellSpot {
     cell: lap * @rungs.size + cell,
     share: (along - start) / (end - start),
     across: spot.across,
   }
 }
 
-fn Frame.point_in_cell(self, place: Place) -> Point {
-  (start, end) = (@rung(place.cell), @rung(place.cell + 1))
-  start.inner.mix(end.inner, place.share).mix(start.outer.mix(end.outer, place.share), place.across)
+fn Frame.point_in_cell(self, spot: CellSpot) -> Point {
+  (start, end) = (@rung(spot.cell), @rung(spot.cell + 1))
+  start.inner.mix(end.inner, spot.share).mix(start.outer.mix(end.outer, spot.share), spot.across)
 }
 
 // The point that's `along` laps round the frame, and `across` of the way from inner to outer.
@@ -150,7 +150,7 @@ pub fn Frame.point_at(self, along: F64, across: F64) -> Point fails Problem {
   point
 }
 
-// The same space, measured anew from the first of these places, which are in order. The stretch
+// The same space, measured anew from the first of these places, which are in order. The section
 // from each place takes a share of the lap in proportion to its gaps, so a path of even petals gets
 // that many there. Each place has a rung, since a line bends where the gap changes.
 internal fn Frame.respaced(self, places: [F64], gaps: [Int]) -> Frame {
@@ -161,7 +161,7 @@ internal fn Frame.respaced(self, places: [F64], gaps: [Int]) -> Frame {
   for i, start in places {
     end = places.get(i + 1) else (places[0] + 1.0)
     at = @locate(Spot { along: start, across: 0.0 })
-    (inner, outer) = (@point_in_cell(at), @point_in_cell(Place { ..at, across: 1.0 }))
+    (inner, outer) = (@point_in_cell(at), @point_in_cell(CellSpot { ..at, across: 1.0 }))
     rungs.push(Rung { inner, outer, along: done / total })
     for number in at.cell + 1..=@locate(Spot { along: end, across: 0.0 }).cell {
       rung = @rung(number)
@@ -187,8 +187,8 @@ internal fn Frame.fit(self, path: [Spot], tolerance: F64, max_points: Int) -> Li
     while at.cell != target.cell {
       (side, step) = if at.cell < target.cell { (1, 1) } else { (0, -1) }
       across = across_at(@rung(at.cell + side).along, path[i - 1], path[i])
-      @draw(at, Place { ..at, share: F64(side), across }, tolerance, edit points)
-      at = Place { cell: at.cell + step, share: F64(1 - side), across }
+      @draw(at, CellSpot { ..at, share: F64(side), across }, tolerance, edit points)
+      at = CellSpot { cell: at.cell + step, share: F64(1 - side), across }
       if points.size > max_points { return none }  // One step of the path may go many laps.
     }
 
@@ -205,7 +205,7 @@ internal fn Frame.fit(self, path: [Spot], tolerance: F64, max_points: Int) -> Li
 
 // Adds a line within one cell, without its first point. The line bows unless the cell is a
 // parallelogram, and n pieces leave 1/n² of that bow.
-fn Frame.draw(self, from: Place, to: Place, tolerance: F64, edit points: List<Point>) {
+fn Frame.draw(self, from: CellSpot, to: CellSpot, tolerance: F64, edit points: List<Point>) {
   twist = (@rung(from.cell + 1).span() - @rung(from.cell).span()).length()
   (run, rise) = (to.share - from.share, to.across - from.across)
   bow = twist * (run * rise).abs() / 4
@@ -213,7 +213,7 @@ fn Frame.draw(self, from: Place, to: Place, tolerance: F64, edit points: List<Po
     1 + ((bow / tolerance).sqrt().to_int() else panic("the tolerance isn't below the resolution"))
   for i in 1..=pieces {
     done = F64(i) / F64(pieces)
-    point = @point_in_cell(Place {
+    point = @point_in_cell(CellSpot {
       ..from,
       share: from.share + run * done,
       across: from.across + rise * done,

@@ -30,33 +30,33 @@ test "halves and ties survive the rounding of a frame with very many sides" {
 }
 
 type Units = Int where 1 <= it <= 12
-type Stretches = List<(Units, i8)> where 1 <= it.size <= 12
+type Sections = List<(Units, i8)> where 1 <= it.size <= 12
 
 // The tests work in whole units, and the code gets tenths that are a little off.
-fn rough_lengths(stretches: Stretches) -> List<F64> {
-  stretches.map(((units, error)) => F64(units) / 10 + F64(error) * 1e-15)
+fn rough_lengths(sections: Sections) -> List<F64> {
+  sections.map(((units, error)) => F64(units) / 10 + F64(error) * 1e-15)
 }
 
-test "a count is shared out as it would be in exact arithmetic" (stretches: Stretches, more: u8) {
-  var expected = List.filled(stretches.size, 1)
+test "a count is shared out as it would be in exact arithmetic" (sections: Sections, more: u8) {
+  var expected = List.filled(sections.size, 1)
   for _ in 0..more {
     var widest = 0
-    for i, (units, _) in stretches {
-      if units * expected[widest] > stretches[widest].0 * expected[i] { widest = i }
+    for i, (units, _) in sections {
+      if units * expected[widest] > sections[widest].0 * expected[i] { widest = i }
     }
 
     expected[widest] += 1
   }
 
-  expect gaps_by_count(rough_lengths(stretches), 1e-12, stretches.size + more, 1000) == expected
+  expect gaps_by_count(rough_lengths(sections), 1e-12, sections.size + more, 1000) == expected
 }
 
 test "a spacing is rounded as it would be in exact arithmetic" (
-  stretches: Stretches,
+  sections: Sections,
   spacing: Units,
 ) {
-  expected = stretches.map(((units, _)) => max((2 * units + spacing) / (2 * spacing), 1))
-  (lengths, total) = (rough_lengths(stretches), expected.sum())
+  expected = sections.map(((units, _)) => max((2 * units + spacing) / (2 * spacing), 1))
+  (lengths, total) = (rough_lengths(sections), expected.sum())
   expect gaps_by_spacing(lengths, 1e-12, F64(spacing) / 10, total) == expected
   expect gaps_by_spacing(lengths, 1e-12, F64(spacing) / 10, total - 1) is none
 }

@@ -36,7 +36,7 @@ pub data Sample { time: F64, point: Point }
 
 pub fn Motion.sample_at(self, time: F64) -> Sample { Sample { time, point: @position(time) } }
 
-// Whether the pen is getting further from the origin. Each rotor's tip moves square to the rotor.
+// Whether the pen is getting further from the origin. Each rotor's end moves square to the rotor.
 // The aspect squeezes that velocity too, which in a dot product is the same as squeezing the point.
 pub fn Motion.moves_outward(self, sample: Sample) -> Bool {
   outward = sample.point.times(@aspect)

@@ -3,24 +3,24 @@
 import ./proofs/divisors
 import ./ratio { Whole }
 
-// A copy has this many petals, and a line moves on `advance` gaps from each one to the next.
-pub data Route { petals: Int, advance: Whole } where petals >= 1
+// A copy has `count` petals, and a line moves on `advance` gaps from each one to the next.
+pub data Route { count: Int, advance: Whole } where count >= 1
 
-pub fn Route.strands(self) -> Int { @advance.gcd(@petals) }
+pub fn Route.strands(self) -> Int { @advance.gcd(@count) }
 
-pub fn Route.petals_per_strand(self) -> Int { @petals / @strands() }
+pub fn Route.petals_per_strand(self) -> Int { @count / @strands() }
 
 // Where a strand is after drawing some petals, in gaps from the start of the copy's first strand.
 // It goes on counting from one lap to the next.
 pub fn Route.position(self, strand: Int, drawn: Int) -> Int {
-  claim result.floor_mod(@petals) == @petal_at(strand, drawn)
+  claim result.floor_mod(@count) == @petal_at(strand, drawn)
 
   strand + drawn * @advance
 }
 
 // The number of the petal that a strand draws next.
 pub spec fn Route.petal_at(self, strand: Int, drawn: Int) -> Int {
-  (strand + drawn * @advance).floor_mod(@petals)
+  (strand + drawn * @advance).floor_mod(@count)
 }
 
 pub spec fn Route.has_step(self, strand: Int, drawn: Int) -> Bool {
@@ -30,13 +30,12 @@ pub spec fn Route.has_step(self, strand: Int, drawn: Int) -> Bool {
 pub proof fn strands_close(route: Route, strand: Int) {
   claim route.petal_at(strand, route.petals_per_strand()) == route.petal_at(strand, 0)
 
-  prove route.petals_per_strand() * route.advance
-    == route.petals * (route.advance / route.strands())
+  prove route.petals_per_strand() * route.advance == route.count * (route.advance / route.strands())
 }
 
 // The strands draw as many petals as there are, and none of them twice.
 pub proof fn each_petal_is_drawn_once(route: Route, a: Int, drawn_a: Int, b: Int, drawn_b: Int) {
-  claim route.strands() * route.petals_per_strand() == route.petals
+  claim route.strands() * route.petals_per_strand() == route.count
 
   spec collide = route.has_step(a, drawn_a)
     and route.has_step(b, drawn_b)
@@ -46,11 +45,11 @@ pub proof fn each_petal_is_drawn_once(route: Route, a: Int, drawn_a: Int, b: Int
   if collide {
     (strands, length, apart) = (route.strands(), route.petals_per_strand(), drawn_a - drawn_b)
     hop = route.advance / strands
-    laps = (a + drawn_a * route.advance).floor_div(route.petals)
-      - (b + drawn_b * route.advance).floor_div(route.petals)
+    laps = (a + drawn_a * route.advance).floor_div(route.count)
+      - (b + drawn_b * route.advance).floor_div(route.count)
     prove a - b == strands * (laps * length - hop * apart)
     prove a == b and hop * apart == laps * length
-    divisors.leaves_no_common_factor(route.advance, route.petals)
+    divisors.leaves_no_common_factor(route.advance, route.count)
     divisors.divides_other_factor(length, hop, apart)
   }
 }

@@ -51,7 +51,7 @@ pub fn finest_tolerance(curve: Curve, width: F64, extra_length: F64, max_points:
 // Samples the curve finely enough to look smooth when a lap of it is stretched to `size`.
 pub fn Wave.new(
   curve: Curve,
-  petals: Int,
+  band_count: Int,
   size: Point,
   tolerance: F64,
   max_points: Int,
@@ -59,11 +59,11 @@ pub fn Wave.new(
 ) -> Wave fails Problem {
   sketch = Sketch(curve, max_points)
   stretch = Stretch { per_lap: size.x, per_radius: size.y / sketch.rise, tolerance }
-  samples = stretch.refine(curve, sketch.samples, max_points / petals)
+  samples = stretch.refine(curve, sketch.samples, max_points / band_count)
     else fail :too_many_points(max_points)
   wave = match anchor {
-    :angle_zero => Wave.of_samples(samples, curve, petals, max_points)
-    :tip => Wave.from_tip(samples, stretch, curve, petals, max_points)
+    :angle_zero => Wave.of_samples(samples, curve, band_count, max_points)
+    :tip => Wave.from_tip(samples, stretch, curve, band_count, max_points)
   }
 
   wave else fail :too_many_points(max_points)
@@ -74,15 +74,17 @@ fn Wave.from_tip(
   take rough: List<Polar>,
   stretch: Stretch,
   curve: Curve,
-  petals: Int,
+  band_count: Int,
   max_points: Int,
 ) -> Wave? {
   time = time_of_tip(curve.motion, rough.map(polar => polar.sample()), curve.noise)
   next = rough.partition_point(sample => sample.time < time)
   if rough[next].time > time { rough.insert(next, Polar.of(curve, time)) }
-  samples = try stretch.refine(curve, rough, max_points / petals)  // The tip makes two new steps.
 
-  var wave = try Wave.of_samples(samples, curve, petals, max_points)
+  // The tip makes two new steps.
+  samples = try stretch.refine(curve, rough, max_points / band_count)
+
+  var wave = try Wave.of_samples(samples, curve, band_count, max_points)
   at_tip = wave.petal[samples.partition_point(sample => sample.time < time) % wave.petal.size].along
   for edit spot in wave.petal { spot.along -= at_tip }
   wave
@@ -90,12 +92,12 @@ fn Wave.from_tip(
 
 // A sample that's within rounding of the center has no bearing of its own, so it takes a
 // neighbor's. Returns none if a copy would go more laps than it may have points.
-fn Wave.of_samples(samples: [Polar], curve: Curve, petals: Int, max_points: Int) -> Wave? {
+fn Wave.of_samples(samples: [Polar], curve: Curve, band_count: Int, max_points: Int) -> Wave? {
   kept = samples[..samples.size - 1]  // The last sample is the next petal's first.
   (low, high) = radius_range(kept)
   first =
     samples.first_where(sample => sample.radius > curve.noise) else panic("the radius has a range")
-  scale = F64(curve.petals) / F64(petals)
+  scale = F64(curve.own_count) / F64(band_count)
   whole_laps = (first.bearing * scale).trunc()  // They move nothing, and may be too many to count.
   var petal = List<Spot>(), turns = first.bearing, swept = 0.0
   for sample in kept {
@@ -111,17 +113,17 @@ fn Wave.of_samples(samples: [Polar], curve: Curve, petals: Int, max_points: Int)
 
   // The curve knows exactly where the next petal goes. The samples only count the whole laps, since
   // near the center their bearings are rough.
-  laps = turns - first.bearing - F64(curve.stride) / F64(curve.petals)
-  if (swept + shorter_way(laps).abs()) * F64(curve.petals) > F64(max_points) { return none }
-  advance = i128(curve.stride) + i128(try laps.round().to_int()) * i128(curve.petals)
-  Wave { petal, route: Route { petals, advance: try Whole.of(advance) } }
+  laps = turns - first.bearing - F64(curve.stride) / F64(curve.own_count)
+  if (swept + shorter_way(laps).abs()) * F64(curve.own_count) > F64(max_points) { return none }
+  advance = i128(curve.stride) + i128(try laps.round().to_int()) * i128(curve.own_count)
+  Wave { petal, route: Route { count: band_count, advance: try Whole.of(advance) } }
 }
 
 // One strand, moved along by `shift` laps. The last spot is whole laps on from the first.
 pub fn Wave.spots(self, strand: Int, shift: F64) -> List<Spot> {
   List.filled_by(@petal.size * @route.petals_per_strand() + 1, i => {
     spot = @petal[i % @petal.size]
-    start = F64(@route.position(strand, i / @petal.size)) / F64(@route.petals)
+    start = F64(@route.position(strand, i / @petal.size)) / F64(@route.count)
     Spot { ..spot, along: spot.along + shift + start }
   })
 }

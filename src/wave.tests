@@ -5,7 +5,7 @@ const size = Point { x: 600.0, y: 20.0 }
 
 fn wave_of(arms: [(F64, Int)], tolerance: F64 = 0.01, max_points: Int = 100_000) -> Wave {
   curve = Curve(arms.map(((length, speed)) => Arm { length, speed: Ratio(speed) }))
-  Wave(curve, curve.petals, size, tolerance, max_points)
+  Wave(curve, curve.own_count, size, tolerance, max_points)
 }
 
 test "a wave spans the band, and goes round as often as the longer arm does" {
@@ -58,7 +58,7 @@ test "a line moves on as many gaps whatever the count, even if it goes through t
   })
 
   (curve, count) = (Curve(arms), each(1, 1000))
-  lap = Point { ..size, x: size.x * F64(curve.petals) / F64(count) }
+  lap = Point { ..size, x: size.x * F64(curve.own_count) / F64(count) }
   wave = Wave(curve, count, lap, 0.01, 10_000_000, each(Anchor.all))
-  expect wave.route.advance == Wave(curve, curve.petals, size, 0.01, 10_000_000).route.advance
+  expect wave.route.advance == Wave(curve, curve.own_count, size, 0.01, 10_000_000).route.advance
 }

@@ -23,7 +23,7 @@ fn joins_quickly(corners: Int, degrees: F64) {
   }
 }
 
-// Likewise, unless each pin is compared with every side, or each stretch with all the rest.
+// Likewise, unless each pin is compared with every side, or each section with all the rest.
 fn pins_quickly(sides: Int) {
   start = Clock.monotonic()
   outer = Outline.circle(4000.0, sides)  // Its points are further apart than the tolerance.
@@ -31,7 +31,7 @@ fn pins_quickly(sides: Int) {
   curve = Gears { stages: [Stage { track: :inside(96), wheel: 36, pen_offset: 20.0 }] }.curve()
   band = Band.weave(curve, frame, 1, 0.1, petals: :count(sides + sides / 2), pins: outer.points)
   if band.gaps != List.filled_by(sides, i => if i < sides / 2 { 2 } else { 1 }) {
-    panic("ties among {sides} stretches didn't go to the first")
+    panic("ties among {sides} sections didn't go to the first")
   }
 
   if Clock.monotonic() - start > 20s { panic("slow to pin {sides} points") }

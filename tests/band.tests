@@ -90,17 +90,17 @@ test "so it is where wide cells bend a nearly straight line" {
   expect matches_model(arms, Frame.around(inner, outer), ladder.by_rays(inner, outer), 2, 0.003)
 }
 
-// Whether a strand is near the pen's fitted place all through one turn, and at these times above
-// all. A pen that's at its center has no bearing, and so no one place.
+// Whether a strand is near the pen's fitted point all through one turn, and at these times above
+// all. A pen that's at its center has no bearing, and so no one point.
 fn follows_pen(arms: [Arm], times: [F64], tolerance: F64) -> Bool {
   (inner, outer) = (Outline.circle(20.0, 5), Outline.circle(40.0, 5))
   model = ladder.by_rays(inner, outer)
   path = model.unroll(arms, 1.0, 1.0) + times.map(time => ladder.polar_at(arms, time))
-  places = model.strand(path, 0.0)
+  fitted = model.strand(path, 0.0)
   strand = Band.weave(Curve(arms), Frame.around(inner, outer), 1, tolerance).strands[0]
   var expected = List<Point>()
   for i, at in path {
-    if at.radius > 1e-9 { expected.push(places[i]) }
+    if at.radius > 1e-9 { expected.push(fitted[i]) }
   }
 
   stay_near(expected, strand, 2 * tolerance)
@@ -172,8 +172,8 @@ data NearMiss { closeness: Closeness, is_on_left: Bool }
 // With z going round the unit circle, the pen is at z (z - a) (z - b). So it comes as close to its
 // center as z does to a or b.
 fn arms_with_roots(a: Point, b: Point) -> List<Arm> {
-  [(a.rotate(b), 1), (-(a + b), 2), (point(1.0, 0.0), 3)].map(((tip, speed)) => {
-    arm(tip.length(), speed, tip.y.atan2(tip.x).to_degrees())
+  [(a.rotate(b), 1), (-(a + b), 2), (point(1.0, 0.0), 3)].map(((vector, speed)) => {
+    arm(vector.length(), speed, vector.y.atan2(vector.x).to_degrees())
   })
 }
 
@@ -229,7 +229,7 @@ test "so it does round sharp corners, with cusps, and with a pen that goes throu
   expect fills(band, inner, outer)
 }
 
-test "a strand is smooth, however far the curve is stretched" (others: [SmallArm; 3]) {
+test "a strand is smooth, however much the curve is magnified" (others: [SmallArm; 3]) {
   curve = Curve(arms_of(others) + [arm(each(0.0, 1e5), 1)])
   frame = Frame.point_to_point(Outline.rectangle(50.0, 20.0), Outline.rectangle(70.0, 40.0))
   if curve.symmetry == :circle {
@@ -261,7 +261,7 @@ test "the finest tolerance that a band offers is accepted" {
   expect Band.weave(curve, frame, 1, finest, max_points: 1000) fails :too_many_points(1000)
 }
 
-test "a ripple that's nearly lost in rounding can't be stretched to a fine tolerance" {
+test "a ripple that's nearly lost in rounding can't be woven to a fine tolerance" {
   curve = Curve([arm(1.0, 1), arm(1e-12, -4)])
   expect Band.weave(curve, ring(20.0, 40.0), 1, 0.001) fails :tolerance_too_fine(_)
 }

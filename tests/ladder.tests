@@ -111,7 +111,7 @@ pub fn Ladder.unroll(self, arms: [Arm], period: F64, gap: F64) -> List<Polar> {
   path
 }
 
-// The angle runs along the ladder, `shift` laps further on, and the radius is stretched across it.
+// The angle runs along the ladder, `shift` laps further on, and the radius is spread across it.
 pub fn Ladder.strand(self, path: [Polar], shift: F64) -> List<Point> {
   (low, high) = radius_range(path)
   path.map(at => @point_at(at.angle + shift, (at.radius - low) / (high - low)))

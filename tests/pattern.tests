@@ -101,7 +101,7 @@ fn matches_model(curve: Curve, arms: [Arm], inner: Outline, outer: Outline, orde
   if not pins.all(pin => tips.any(tip => distance(pin, tip) <= 2 * tolerance)) { return false }
   if not band.strands.all(strand => stay_between(filled_in(strand), inner, outer)) { return false }
 
-  magnified = max(F64(own) / F64(band.gaps.min() else panic("there's a stretch")), 1.0)
+  magnified = max(F64(own) / F64(band.gaps.min() else panic("there's a section")), 1.0)
   path = unwrapped(model.unroll(arms, as_float(curve.period) / F64(own), tolerance / magnified))
   starts: List<F64> = if pins.is_empty() { [0.0] } else { kept }
   anchors: List<F64> = if pins.is_empty() { [0.0] } else { tip_angles(arms, path) }
@@ -196,7 +196,7 @@ test "and for ovals, plump or thin, at a fine tolerance" {
   expect matches_model(oval, stretched(arms, x, y), inner, outer, order)
 }
 
-test "a run along the inner outline is squeezed or stretched with its petal" {
+test "a run along the inner outline is narrowed or widened with its petal" {
   (own, count) = (each(2, 3, 8), each(1, 5, 12))
   pins: List<Point> = each([], [point(1.0, 9.0)])
   curve = Curve([arm(1.0, 1, 20.0), arm(1.0, 1 - own, each(20.0, 200.0, 57.0))])

@@ -21,7 +21,7 @@ test "a pinned border has a tip at each corner, and is its own mirror image" {
   expect is_mirrored_in_both_axes(band)
 }
 
-test "each stretch has at least one gap, and the widest gets the next" {
+test "each section has at least one gap, and the widest gets the next" {
   expect pinned_border(:spacing(1000.0)).gaps == [1, 1, 1, 1]
   expect pinned_border(:count(4)).gaps == [1, 1, 1, 1]
   expect pinned_border(:count(71)).gaps == [22, 14, 21, 14]
@@ -31,7 +31,7 @@ test "each stretch has at least one gap, and the widest gets the next" {
   expect band.gaps == [22, 14, 22, 14] and band.strands.size == 9 and band.strands_per_copy == 3
 }
 
-test "a count below the number of stretches is refused, even if it's the curve's own" {
+test "a count below the number of sections is refused, even if it's the curve's own" {
   expect refusal(() => pinned_border(:count(3)))
     == "a count of 3 is too few for 4 stretches between pins, which need a petal each"
   expect pinned_border(:count(0)) fails :too_few_petals(0)
@@ -58,7 +58,7 @@ test "one pin turns the band, wherever the wheel starts" {
   expect band.gaps == [5] and has_even_tips(band.strands, 5, degrees)
 }
 
-test "stretches are numbered from a pin that's at the frame's start, give or take rounding" {
+test "sections are numbered from a pin that's at the frame's start, give or take rounding" {
   (y, gaps) = each((0.0, [2, 6]), (-1e-14, [2, 6]), (-1e-6, [6, 2]))
   expect weave(ring(), 1, :own, [point(0.0, 30.0), point(30.0, y)]).gaps == gaps
 }

@@ -93,7 +93,7 @@ type Sides = Int where 2 <= it <= 6
 type Exponent = Int where -1020 <= it <= 1000
 
 // Equal arms at even angles come to nothing. So if one of them is moved a little, the pen is as far
-// from the center as that arm's tip has moved, which can be worked out with nothing canceling.
+// from the center as that arm's end has moved, which can be worked out with nothing canceling.
 test "so has what's left of any number of arms, of any size" (
   sides: Sides,
   degrees: i8,
