@@ -4,6 +4,7 @@
 pub module
 
 import ./src/band
+import ./src/chain
 import ./src/curve
 import ./src/frame
 import ./src/gears
@@ -19,9 +20,9 @@ pub type Whole = ratio.Whole
 pub type Problem = problem.Problem
 pub type Ratio = ratio.Ratio
 pub type Point = plane.Point
-pub type Arm = curve.Arm
+pub type Arm = chain.Arm
 pub type Curve = curve.Curve
-pub type Symmetry = curve.Symmetry
+pub type Symmetry = chain.Symmetry
 pub type Gears = gears.Gears
 pub type Stage = gears.Stage
 pub type Track = gears.Track

@@ -2,7 +2,8 @@
 
 part proofs/gears
 
-import ./curve { Arm, Curve, is_period_of, is_symmetry_of }
+import ./chain { Arm, is_period_of, is_symmetry_of }
+import ./curve { Curve }
 import ./problem { Problem }
 import ./ratio { Ratio }
 

@@ -3,7 +3,8 @@
 part proofs/kit
 
 import ./closure { makes_whole_turns, turn_alike }
-import ./curve { Arm, Curve, is_period_of, is_symmetry_of }
+import ./chain { Arm, is_period_of, is_symmetry_of }
+import ./curve { Curve }
 import ./gears { Gears, Stage, Track }
 import ./problem { Problem }
 import ./proofs/divisors

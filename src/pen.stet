@@ -1,7 +1,7 @@
 // Where the pen is at any fraction of its period. A Motion is quicker, and does for a curve that's
 // short enough to trace, but its error grows with the turns that an arm has made.
 
-import ./curve { Arm }
+import ./chain { Arm }
 import ./plane { Point, direction, origin }
 import ./ratio { Whole }
 import ./wide { Wide }

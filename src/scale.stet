@@ -1,5 +1,6 @@
 // How far a curve has been stretched along x and y, by all of its stretches together.
 
+import ./chain { Link }
 import ./plane { Point }
 import ./problem { Problem }
 import ./ratio { Whole }
@@ -38,16 +39,16 @@ pub fn Scale.slack(self) -> F64 { max(least_slack, 2 * F64(@uneven) * F64.epsilo
 pub fn Scale.is_uniform(self) -> Bool { @x.over(@y).is_near(1.0, @slack()) }
 
 // Two arms that turn equally fast in opposite ways draw an ellipse, which a stretch may make into a
-// circle, the path of a single arm. If that's so for all these arms, this gives the cycles that
+// circle, the path of a single arm. If that's so for all these links, this gives the cycles that
 // each one's circle makes.
-pub fn Scale.circles(self, starts: [Point], cycles: [Whole]) -> List<Whole>? {
-  claim if result is some(circles) { circles.size == cycles.size }
+pub fn Scale.circles(self, links: [Link]) -> List<Whole>? {
+  claim if result is some(circles) { circles.size == links.size }
 
   (x, y) = (@aspect().x, @aspect().y)
-  start_of = Map.of_pairs(List.filled_by(cycles.size, i => (cycles[i], starts[i])))
+  start_of = Map.of(links, link => (link.cycles, link.start))
   var circles = List<Whole>()
-  for i, turns in cycles {
-    (start, other) = (starts[i], try start_of.get(-turns))
+  for link in links {
+    (start, other) = (link.start, try start_of.get(-link.cycles))
 
     // The pair is a swing along x plus one along y, and each of those is two arms again.
     mirrored = Point { x: other.x, y: -other.y }
@@ -56,7 +57,7 @@ pub fn Scale.circles(self, starts: [Point], cycles: [Whole]) -> List<Whole>? {
     goes_forward = size(along_x + along_y) > rounding
     goes_back = size(along_x - along_y) > rounding
     if goes_forward == goes_back { return none }
-    circles.push(if goes_forward { turns } else { -turns })
+    circles.push(if goes_forward { link.cycles } else { -link.cycles })
   }
 
   circles

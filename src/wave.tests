@@ -1,4 +1,4 @@
-import ./curve { Arm }
+import ./chain { Arm }
 import ./ratio { Ratio }
 
 const size = Point { x: 600.0, y: 20.0 }

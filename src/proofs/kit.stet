@@ -73,7 +73,7 @@ proof fn curve_of_pair(pairing: Pairing, arms: [Arm], drawn: Curve) {
   }
 
   prove turn_alike(spin, spin, period, gap) and turn_alike(orbit, orbit, period, gap)
-  prove curve.all_turn_alike(arms, period, gap)
+  prove chain.all_turn_alike(arms, period, gap)
   if drawn.symmetry is :order(n) { prove gap % n == 0 and n % gap == 0 }
 }
 

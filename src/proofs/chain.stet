@@ -1,6 +1,6 @@
 // Why the period and the symmetry of a list of speeds are those of the arms that it came from.
 
-part of curve
+part of chain
 
 spec fn are_speeds_of(speeds: [Ratio], arms: [Arm]) -> Bool {
   (every speed in speeds {
