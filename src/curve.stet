@@ -1,29 +1,30 @@
 // The closed curve that a pen draws at the end of a chain of rotating arms.
 
-import math { tau }
-import ./chain { Arm, Chain, Symmetry, check_finite, is_period_of, is_symmetry_of, rounding_of_sum }
-import ./closure { Closure }
+import ./chain { Arm, Chain, Symmetry, check_finite, is_period_of, is_symmetry_of }
 import ./motion { Motion, Rotor }
 import ./pen
 import ./plane { Point, direction, point_limit }
 import ./problem { Problem }
 import ./ratio { Ratio }
-import ./scale { Scale, least_slack, unscaled }
+import ./repeat { Repeat }
+import ./rounding { Rounding }
+import ./scale { Scale, unscaled }
 
 // A curve is made of equal petals, each of which is the last one turned about the center.
 pub type Curve {
   pub readonly period: Ratio,  // In turns of the drive.
   pub readonly symmetry: Symmetry,
   pub readonly center: Point,
-  pub readonly reach: F64,  // The pen is never further than this from the center.
+  // The pen stays within this of the center, give or take rounding. For arms that all but cancel,
+  // that's the rounding of their own lengths.
+  pub readonly reach: F64,
   // It's about the center, in units of the reach, so that no size overflows or underflows. A petal
   // takes one unit of time.
   internal motion: Motion,
   internal own_count: Int,  // Its petals. A band may have another count.
   internal stride: Int,     // Each petal is drawn stride/own_count of a turn on from the last.
   internal spread: F64,     // The part of a gap between petals that a band's copies share out.
-  internal rounding: F64,   // A bound on the rounding error in a traced point.
-  internal noise: F64,      // The same for a point of the motion, which the center doesn't affect.
+  internal rounding: Rounding,
   // What it was made from, so that another stretch can start afresh.
   chain: Chain,
   scaling: Scale,
@@ -66,47 +67,30 @@ fn Curve.scaled(take chain: Chain, scaling: Scale) -> Curve fails Problem {
   })
 
   check_finite(longest)
-  (symmetry, cycles, slack) = if scaling.is_uniform() {
-    (chain.symmetry, chain.links[0].cycles, scaling.slack())
-  } else if scaling.circles(chain.links) is some(circles) {
-    order = Closure { period: chain.period, cycles: circles }.symmetry_order()
-    (Symmetry.of_order(order), circles[0], scaling.slack())
-  } else {
-    // Half a turn is the only one that carries an ellipse onto itself, whatever the factors are.
-    order = if chain.symmetry is :order(before) { before.gcd(2) } else { 2 }
-    (Symmetry.order(order), chain.links[0].cycles, least_slack)
-  }
-
-  (own_count, unstretched_count) = (symmetry.petal_count(), chain.symmetry.petal_count())
+  Repeat { symmetry, stride, slack } = Repeat.of(chain, scaling)
+  (own_count, count_before) = (symmetry.petal_count(), chain.symmetry.petal_count())
   reach = scaling.longest(chain.reach)
-  rotors = chain.links.map(link => {
-    Rotor { start: link.start / chain.reach, turns: F64(link.cycles) / F64(own_count) }
-  })
-
-  // An angle's rounding error grows with the turns that have been made.
-  travel = rotors.sum(rotor => rotor.start.length() * tau * rotor.turns.abs())
-  underflow = max(F64.smallest_normal(), scaling.longest(F64.smallest_normal()))
-  in_angles = 4 * F64.epsilon() * travel * reach + underflow
-  turning = longest.filter(arm => arm.speed != ratio.zero)
-
+  motion = Motion { rotors: rotors_of(chain, own_count), aspect: scaling.aspect() }
+  rounding = Rounding.of(longest, motion, reach, scaling, slack)
   Curve {
     period: chain.period,
     symmetry,
     center: chain.center,
     reach,
-    motion: Motion { rotors, aspect: scaling.aspect() },
+    motion,
     own_count,
-    stride: cycles.floor_mod(own_count),
-    spread: if own_count < unstretched_count {
-      F64(own_count) / F64(unstretched_count)
-    } else {
-      1.0
-    },
-    rounding: 2 * rounding_of_sum(longest) + in_angles + scaling.noise(slack) * reach,
-    noise: (2 * rounding_of_sum(turning) + in_angles) / reach + scaling.noise(slack),
+    stride,
+    spread: if own_count < count_before { F64(own_count) / F64(count_before) } else { 1.0 },
+    rounding,
     chain,
     scaling,
   }
+}
+
+fn rotors_of(chain: Chain, own_count: Int) -> List<Rotor> {
+  chain.links.map(link => {
+    Rotor { start: link.start / chain.reach, turns: F64(link.cycles) / F64(own_count) }
+  })
 }
 
 // The point of the true curve after a fraction of its period, to within a billionth of the reach.
@@ -123,10 +107,11 @@ pub fn Curve.trace(self, tolerance: F64, max_points: Int = point_limit) -> List<
     fails Problem {
   claim if succeeds { plane.is_closed(result) and result.size <= max_points }
 
-  if not (tolerance >= 2 * @rounding) { fail :tolerance_too_fine(2 * @rounding) }
-  if not @rounding.is_finite() { fail :not_finite }  // Sampling would never end.
+  rounding = @rounding.as_length
+  if not (tolerance >= 2 * rounding) { fail :tolerance_too_fine(2 * rounding) }
+  if not rounding.is_finite() { fail :not_finite }  // Sampling would never end.
   if max_points < 1 { fail :too_many_points(max_points) }
-  petal = @motion.sample((tolerance - @rounding) / @reach, (max_points - 1) / @own_count)
+  petal = @motion.sample((tolerance - rounding) / @reach, (max_points - 1) / @own_count)
     else fail :too_many_points(max_points)
 
   var points = List<Point>(), steps_round = 0

@@ -5,6 +5,6 @@ test "a curve's rounding covers its motion's, however fast an arm is" {
   for i in 0..101 {
     fraction = F64(i) / 101
     rough = curve.motion.position(fraction * F64(curve.own_count)) * curve.reach
-    expect (rough - curve.point_at(fraction)).length() <= curve.rounding
+    expect (rough - curve.point_at(fraction)).length() <= curve.rounding.as_length
   }
 }

@@ -1,9 +1,7 @@
 // How far a curve has been stretched along x and y, by all of its stretches together.
 
-import ./chain { Link }
 import ./plane { Point }
 import ./problem { Problem }
-import ./ratio { Whole }
 import ./wide { Wide }
 
 // `uneven` counts the stretches whose two factors differed.
@@ -38,37 +36,9 @@ pub fn Scale.slack(self) -> F64 { max(least_slack, 2 * F64(@uneven) * F64.epsilo
 // Whether it keeps a curve's shape.
 pub fn Scale.is_uniform(self) -> Bool { @x.over(@y).is_near(1.0, @slack()) }
 
-// Two arms that turn equally fast in opposite ways draw an ellipse, which a stretch may make into a
-// circle, the path of a single arm. If that's so for all these links, this gives the cycles that
-// each one's circle makes.
-pub fn Scale.circles(self, links: [Link]) -> List<Whole>? {
-  claim if result is some(circles) { circles.size == links.size }
-
-  (x, y) = (@aspect().x, @aspect().y)
-  start_of = Map.of(links, link => (link.cycles, link.start))
-  var circles = List<Whole>()
-  for link in links {
-    (start, other) = (link.start, try start_of.get(-link.cycles))
-
-    // The pair is a swing along x plus one along y, and each of those is two arms again.
-    mirrored = Point { x: other.x, y: -other.y }
-    (along_x, along_y) = ((start + mirrored) * (x / 2), (start - mirrored) * (y / 2))
-    rounding = @slack() * (size(start) + size(other))
-    goes_forward = size(along_x + along_y) > rounding
-    goes_back = size(along_x - along_y) > rounding
-    if goes_forward == goes_back { return none }
-    circles.push(if goes_forward { link.cycles } else { -link.cycles })
-  }
-
-  circles
-}
-
-// An arm's length may be too large or too small to square.
-fn size(arm: Point) -> F64 { arm.x.hypot(arm.y) }
-
-// What it adds to a point's rounding error, in units of the reach. Most of that is from copying a
+// What it adds to a point's rounding error, as a share of the reach. Most of that is from copying a
 // petal whose symmetry only holds to within `slack`.
-pub fn Scale.noise(self, slack: F64) -> F64 {
+pub fn Scale.added_rounding(self, slack: F64) -> F64 {
   if @x.over(@y) == 1.0 { 0.0 } else { 3 * slack }
 }
 

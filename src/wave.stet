@@ -35,7 +35,7 @@ fn Sketch.new(curve: Curve, max_points: Int) -> Sketch fails Problem {
 
   samples = List.filled_by(steps + 1, i => Polar.of(curve, F64(i) / F64(steps)))
   (low, high) = radius_range(samples)
-  if high - low <= 2 * curve.noise { fail :curve_is_a_circle }
+  if high - low <= 2 * curve.rounding.as_share_of_reach { fail :curve_is_a_circle }
   Sketch { samples, rise: high - low }
 }
 
@@ -44,7 +44,7 @@ fn Sketch.new(curve: Curve, max_points: Int) -> Sketch fails Problem {
 // either comes to a quarter of it.
 pub fn finest_tolerance(curve: Curve, width: F64, extra_length: F64, max_points: Int) -> F64
     fails Problem {
-  rounding = 16 * curve.noise
+  rounding = 16 * curve.rounding.as_share_of_reach
   max(rounding * width / Sketch(curve, max_points).rise, rounding * extra_length / tau)
 }
 
@@ -77,7 +77,8 @@ fn Wave.from_tip(
   band_count: Int,
   max_points: Int,
 ) -> Wave? {
-  time = time_of_tip(curve.motion, rough.map(polar => polar.sample()), curve.noise)
+  time =
+    time_of_tip(curve.motion, rough.map(polar => polar.sample()), curve.rounding.as_share_of_reach)
   next = rough.partition_point(sample => sample.time < time)
   if rough[next].time > time { rough.insert(next, Polar.of(curve, time)) }
 
@@ -95,13 +96,13 @@ fn Wave.from_tip(
 fn Wave.of_samples(samples: [Polar], curve: Curve, band_count: Int, max_points: Int) -> Wave? {
   kept = samples[..samples.size - 1]  // The last sample is the next petal's first.
   (low, high) = radius_range(kept)
-  first =
-    samples.first_where(sample => sample.radius > curve.noise) else panic("the radius has a range")
+  first = samples.first_where(sample => sample.radius > curve.rounding.as_share_of_reach)
+    else panic("the radius has a range")
   scale = F64(curve.own_count) / F64(band_count)
   whole_laps = (first.bearing * scale).trunc()  // They move nothing, and may be too many to count.
   var petal = List<Spot>(), turns = first.bearing, swept = 0.0
   for sample in kept {
-    if sample.radius > curve.noise {
+    if sample.radius > curve.rounding.as_share_of_reach {
       sweep = shorter_way(sample.bearing - turns)
       turns += sweep
       swept += sweep.abs()
@@ -174,16 +175,17 @@ fn Stretch.is_straight(self, curve: Curve, from: Polar, to: Polar) -> Bool {
   // Where the pen goes through the center, its bearing jumps however short the step is. The jump
   // has to lie between samples that are both as good as there, with no loop between them.
   radius = max(from.radius, to.radius)
-  if radius <= 4 * curve.noise {
-    return probes(curve, from, to).all(probe => probe.radius <= 8 * curve.noise)
+  if radius <= 4 * curve.rounding.as_share_of_reach {
+    return probes(curve, from, to)
+      .all(probe => probe.radius <= 8 * curve.rounding.as_share_of_reach)
   }
 
-  if min(from.radius, to.radius) <= curve.noise { return false }
+  if min(from.radius, to.radius) <= curve.rounding.as_share_of_reach { return false }
 
   // A wide sweep might have gone the other way round.
   if from.sweep_to(to).abs() > 0.125 { return false }
 
-  blur = 4 * curve.noise * (@per_lap / (tau * radius) + @per_radius)
+  blur = 4 * curve.rounding.as_share_of_reach * (@per_lap / (tau * radius) + @per_radius)
   lane = Lane { start: from, chord: @offset(from, to), margin: @tolerance + blur }
   @stays_in(lane, curve, from, to)
 }
@@ -212,7 +214,7 @@ fn Stretch.stays_in(self, lane: Lane, curve: Curve, from: Polar, to: Polar) -> B
 
   // allow(may-not-terminate): after some 35 thirds, a step moves the pen less than its noise.
   [(from, early), (early, late), (late, to)].all(((a, b)) => {
-    max(a.radius, b.radius) <= 4 * curve.noise or @stays_in(lane, curve, a, b)
+    max(a.radius, b.radius) <= 4 * curve.rounding.as_share_of_reach or @stays_in(lane, curve, a, b)
   })
 }
 
