@@ -3,9 +3,10 @@
 import ./curve { Curve }
 import ./frame { Frame }
 import ./layout { Layout, Petals }
+import ./petal { Petal, Sampler, Sketch, largest_count }
 import ./plane { Point, point_limit }
 import ./problem { Problem }
-import ./wave { Anchor, Wave, finest_tolerance, most_petals }
+import ./wave { Wave }
 
 pub data Band {
   strands: List<List<Point>>,  // Each is a polyline that ends on its first point.
@@ -54,23 +55,27 @@ pub fn Band.weave(
 
   // A finer tolerance is refused below. Until then, a pin that's repeated still counts once.
   near = tolerance.max_ignoring_nan(frame.resolution)
-  layout = Layout.of(frame, pins, near, petals, curve.own_count, most_petals(curve, max_points))
-    else fail :too_many_points(max_points)
+  too_large = Problem.too_many_points(max_points)
+  layout = Layout.of(frame, pins, near, petals, curve.own_count, largest_count(curve, max_points))
+    else fail too_large
 
-  // A wave that's smooth in the widest gaps stays smooth when it's squeezed into the others.
-  lap = layout.widest(curve.own_count)
-  finest =
-    max(frame.resolution, finest_tolerance(curve, frame.width, lap - frame.length, max_points))
+  // A petal that's smooth in the widest gaps stays smooth when it's squeezed into the others.
+  size = Point { x: layout.widest(curve.own_count), y: frame.width }
+  sketch = Sketch(curve, max_points)
+  finest = max(frame.resolution, sketch.finest_tolerance(frame.width, size.x - frame.length))
   if not (tolerance >= finest) { fail :tolerance_too_fine(finest) }
 
-  pinned: Frame? = if pins.is_empty() { none } else { frame.respaced(layout.places, layout.gaps) }
-  anchor: Anchor = if pins.is_empty() { :angle_zero } else { :tip }
+  // Half of the tolerance is for sampling the petal, and half for bending it round the frame.
+  sampler = Sampler(sketch, size, tolerance / 2, max_points / layout.count())
+  (petal, respaced): (Petal?, Frame?) = if pins.is_empty() {
+    (sampler.petal(), none)
+  } else {
+    (sampler.petal_with_tip(), frame.respaced(layout.places, layout.gaps))
+  }
 
-  // Half of the tolerance is for unrolling the curve, and half for bending it round the frame.
-  size = Point { x: lap, y: frame.width }
-  wave = Wave(curve, layout.count(), size, tolerance / 2, max_points, anchor)
-  strands = draw_copies(wave, pinned else frame, copies, curve.spread, tolerance / 2, max_points)
-    else fail :too_many_points(max_points)
+  wave = Wave.of(curve, petal else fail too_large, layout.count(), max_points) else fail too_large
+  strands = draw_copies(wave, respaced else frame, copies, curve.spread, tolerance / 2, max_points)
+    else fail too_large
   Band { strands, strands_per_copy: wave.route.strands(), gaps: layout.gaps }
 }
 

@@ -23,6 +23,9 @@ pub spec fn is_closed(polyline: [Point]) -> Bool {
 // The angle of a vector in turns, from -1/2 to 1/2.
 pub fn bearing(p: Point) -> F64 { p.y.atan2(p.x) / tau }
 
+// The same change of bearing, as at most half a turn either way.
+pub fn shorter_way(turns: F64) -> F64 { turns - turns.round() }
+
 // Among these points, two that are closer than this are taken to differ only by rounding.
 pub fn resolution(points: [Point]) -> F64 {
   var extent = 0.0

@@ -1,11 +1,23 @@
 import ./chain { Arm }
+import ./petal { Sampler, Sketch }
+import ./plane { Point, bearing }
 import ./ratio { Ratio }
 
 const size = Point { x: 600.0, y: 20.0 }
 
-fn wave_of(arms: [(F64, Int)], tolerance: F64 = 0.01, max_points: Int = 100_000) -> Wave {
-  curve = Curve(arms.map(((length, speed)) => Arm { length, speed: Ratio(speed) }))
-  Wave(curve, curve.own_count, size, tolerance, max_points)
+const room = 10_000_000
+
+fn lay(curve: Curve, petal: Petal?, band_count: Int) -> Wave {
+  Wave.of(curve, petal else panic("there's room"), band_count, room) else panic("there's room")
+}
+
+fn own_wave(curve: Curve, tolerance: F64) -> Wave {
+  sampler = Sampler(Sketch(curve, 100_000), size, tolerance, 100_000 / curve.own_count)
+  lay(curve, sampler.petal(), curve.own_count)
+}
+
+fn wave_of(arms: [(F64, Int)], tolerance: F64) -> Wave {
+  own_wave(Curve(arms.map(((length, speed)) => Arm { length, speed: Ratio(speed) })), tolerance)
 }
 
 test "a wave spans the band, and goes round as often as the longer arm does" {
@@ -31,7 +43,7 @@ test "a step is halved even if the wave crosses its chord in the very middle" {
   start_degrees = 90.0 - 360.0 / 64 * F64(each(0..8)) / 8
   ripple = Arm { length: 1e-6, speed: Ratio(2), start_degrees }
   curve = Curve([Arm { length: 1.0, speed: Ratio(1) }, ripple])
-  spots = Wave(curve, 1, size, 1e-5, 100_000).spots(0, 0.0)
+  spots = own_wave(curve, 1e-5).spots(0, 0.0)
   for i in 0..100 {
     pen = curve.point_at(0.001 + F64(i) / 5000)
     (along, across) = (bearing(pen), (pen.length() - 1.0 + 1e-6) / 2e-6)
@@ -40,14 +52,6 @@ test "a step is halved even if the wave crosses its chord in the very middle" {
     drawn = from.across + (to.across - from.across) * (along - from.along) / (to.along - from.along)
     expect (drawn - across).abs() * size.y <= 2e-5
   }
-}
-
-test "a circle has nothing to unroll" {
-  expect wave_of([(1.0, 1), (each(0.0, 1e-30), 5)]) fails :curve_is_a_circle
-}
-
-test "a wave stops at max_points" {
-  expect wave_of([(1.0, 1), (0.5, each(5, 1 << 62))], 1e-9, 1000) fails :too_many_points(1000)
 }
 
 test "a line moves on as many gaps whatever the count, even if it goes through the center" (
@@ -59,6 +63,7 @@ test "a line moves on as many gaps whatever the count, even if it goes through t
 
   (curve, count) = (Curve(arms), each(1, 1000))
   lap = Point { ..size, x: size.x * F64(curve.own_count) / F64(count) }
-  wave = Wave(curve, count, lap, 0.01, 10_000_000, each(Anchor.all))
-  expect wave.route.advance == Wave(curve, curve.own_count, size, 0.01, 10_000_000).route.advance
+  sampler = Sampler(Sketch(curve, room), lap, 0.01, room / count)
+  wave = lay(curve, each(sampler.petal(), sampler.petal_with_tip()), count)
+  expect wave.route.advance == own_wave(curve, 0.01).route.advance
 }

@@ -324,3 +324,8 @@ test "a band that can't be made is refused" {
   expect Band.weave(curve, frame, 3, 0.1, max_points: size).strands.size == 3
   expect Band.weave(curve, frame, 3, 0.1, max_points: size - 1) fails :too_many_points(_)
 }
+
+test "a band whose samples would exceed max_points is refused" {
+  curve = Curve([arm(1.0, 1), arm(0.5, each(5, 1 << 62))])
+  expect Band.weave(curve, ring(85.0, 105.0), 1, 1e-9, 1000) fails :too_many_points(1000)
+}
