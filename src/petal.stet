@@ -14,7 +14,7 @@ pub data Petal { samples: List<Polar>, tip: Int? = none }
 
 pub data Polar { time: F64, point: Point, bearing: F64, radius: F64 }
 
-fn Polar.of(motion: Motion, time: F64) -> Polar {
+inline fn Polar.of(motion: Motion, time: F64) -> Polar {
   point = motion.position(time)
   Polar { time, point, bearing: bearing(point), radius: point.length() }
 }
