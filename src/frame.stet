@@ -1,6 +1,6 @@
 // The space between two outlines, as a ladder that's bent into a ring. Each corner of either
-// outline has a rung, and the cell between two rungs is convex, so a line that stays in a cell
-// stays between the outlines.
+// outline has a rung, unless it's within rounding of the next. The cell between two rungs is
+// convex, so a line that stays in a cell stays between the outlines.
 
 import ./outline { Outline }
 import ./plane { Point, origin }
@@ -50,23 +50,40 @@ pub fn Frame.around(inner: Outline, outer: Outline, center: Point = origin) -> F
 
 // Joins each point of the inner outline to the same-numbered point of the outer. This suits
 // borders, whose loops rays would slant, and shapes that have no center.
+//
+// Closing pairs, in which both points repeat their outline's first, are left out. But all except
+// the last of them stay if that makes a frame.
 pub fn Frame.point_to_point(inner: Outline, outer: Outline) -> Frame fails Problem {
-  // One outline may have an extra point, so long as it repeats the first.
-  (inner_size, outer_size) = (inner.points.size, outer.points.size)
-  (pairs, open_pairs) = (min(inner_size, outer_size), max(inner.open_size(), outer.open_size()))
-  if (inner_size - outer_size).abs() > 1 or open_pairs > pairs {
-    _ = (inner.forward(), outer.forward())  // An outline that's no shape is refused as such.
-    fail :point_counts_differ(inner_size, outer_size)
+  Pairs { open, closing } = Pairs.of(inner, outer)
+  if closing > 1 and Frame.if_joinable(inner, outer, open + closing - 1) is some(frame) {
+    return frame
   }
 
-  // A last pair that repeats the first is left out. Turning one outline round would move its
-  // closing point up to second, and put the two out of step.
-  if pairs - open_pairs <= 1 { return Frame.of_first_pairs(inner, outer, open_pairs) }
+  Frame.of_first_pairs(inner, outer, open)
+}
 
-  // Any more such pairs stay if they make a frame, since drawings depend on it (see NOTES.md).
-  Frame.of_first_pairs(inner, outer, pairs - 1) catch _ {
-    Frame.of_first_pairs(inner, outer, open_pairs)
+// How many pairs of points two outlines have: the open ones, and after those the closing ones.
+// Turning an outline round moves a closing point up to second, and puts the two out of step.
+data Pairs { open: Int, closing: Int }
+
+// One point may be left over, so long as it repeats the first.
+fn Pairs.of(inner: Outline, outer: Outline) -> Pairs fails Problem {
+  open = max(inner.open_size(), outer.open_size())
+  closing = min(inner.points.size, outer.points.size) - open
+  if closing < 0 or (inner.points.size - outer.points.size).abs() > 1 {
+    // An outline that's no shape is refused as such, whatever its count.
+    inner.check_shape()
+    outer.check_shape()
+    fail :point_counts_differ(inner.points.size, outer.points.size)
   }
+
+  Pairs { open, closing }
+}
+
+// Being out of step can make good outlines fold, cross or touch, so a refusal here may not be true
+// of them. The caller gets the one for the open pairs instead.
+fn Frame.if_joinable(inner: Outline, outer: Outline, count: Int) -> Frame? {
+  Frame.of_first_pairs(inner, outer, count) catch _ { return none }
 }
 
 fn Frame.of_first_pairs(inner: Outline, outer: Outline, count: Int) -> Frame fails Problem {
@@ -86,7 +103,8 @@ fn Frame.of_first_pairs(inner: Outline, outer: Outline, count: Int) -> Frame fai
 }
 
 // Drops the rungs that are repeated, and spaces the rest by distance, so that loops are of one size
-// all the way round.
+// all the way round. Each rung is compared with the next, so a whole run that are each within
+// rounding of the next is dropped, which can move a pin's place slightly.
 fn Frame.of_rungs(given: [Rung], resolution: F64) -> Frame fails Problem {
   // Lengths come from their squares, so in a smaller frame short steps would be measured as 0.
   if resolution * resolution < F64.smallest_normal() { fail :impossible_shape }

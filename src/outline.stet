@@ -83,16 +83,28 @@ internal fn Outline.open_size(self) -> Int {
 
 internal fn Outline.cut_to(self, size: Int) -> Outline { Outline { points: @points[..size] } }
 
-// The same points from the same start, running the way that angles grow.
-internal fn Outline.forward(self) -> List<Point> fails Problem {
-  if not @points.all(p => (8 * p.length_squared()).is_finite()) { fail :not_finite }
+// Fails if it can't be an edge of a frame, whatever the other edge is.
+internal fn Outline.check_shape(self) fails Problem { @check_with_area(@signed_area()) }
 
+fn Outline.check_with_area(self, area: F64) fails Problem {
+  if not @points.all(p => (8 * p.length_squared()).is_finite()) { fail :not_finite }
+  if area == 0.0 { fail :impossible_shape }
+}
+
+// It's positive if the outline runs the way that angles grow.
+fn Outline.signed_area(self) -> F64 {
   var area = 0.0
   for i in 2..@points.size {
     area += (@points[i - 1] - @points[0]).cross(@points[i] - @points[0]) / 2
   }
 
-  if area == 0.0 { fail :impossible_shape }
+  area
+}
+
+// The same points from the same start, running the way that angles grow.
+internal fn Outline.forward(self) -> List<Point> fails Problem {
+  area = @signed_area()
+  @check_with_area(area)
 
   var points = copy @points
   if area < 0.0 { points[1..].reverse() }
