@@ -1,14 +1,7 @@
+import /tests/model { stay_near }
+
 type Sides = Int where 3 <= it <= 8
 type Halvings = Int where 0 <= it <= 12
-
-fn distance_to(p: Point, polyline: [Point]) -> F64 {
-  distances = List.filled_by(polyline.size - 1, i => {
-    (offset, span) = (p - polyline[i], polyline[i + 1] - polyline[i])
-    (offset - span * (offset.dot(span) / span.dot(span)).clamp(0.0, 1.0)).length()
-  })
-
-  distances.min() else panic("it has a segment")
-}
 
 // Band.weave gives half of its tolerance to this, so there's no slack here.
 test "a path of straight lines is bent round the frame to within the tolerance" (
@@ -27,14 +20,14 @@ test "a path of straight lines is bent round the frame to within the tolerance" 
 
   points = frame.fit(path, tolerance, 10_000) else panic("there's room")
   for i in 1..path.size {
-    for step in 0..101 {
+    exact = List.filled_by(101, step => {
       (from, to, share) = (path[i - 1], path[i], F64(step) / 101)
-      exact = frame.point_at(
+      frame.point_at(
         from.along + (to.along - from.along) * share,
         from.across + (to.across - from.across) * share,
       )
+    })
 
-      expect distance_to(exact, points) <= tolerance
-    }
+    expect stay_near(exact, points, tolerance)
   }
 }

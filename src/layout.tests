@@ -1,15 +1,12 @@
 import ./outline { Outline }
+import /tests/inputs { border }
 
 fn lay_out(frame: Frame, pins: [Point], petals: Petals) -> Layout {
   Layout.of(frame, pins, frame.resolution, petals, 8, 1_000_000) else panic("there's room")
 }
 
 test "pins at a border's corners cut it into its four sides, from the top" {
-  frame = Frame.point_to_point(
-    Outline.rectangle(249.0, 162.0, 10.0),
-    Outline.rectangle(281.0, 194.0, 26.0),
-  )
-  layout = lay_out(frame, Outline.rectangle(281.0, 194.0).points.reversed(), :own)
+  layout = lay_out(border(), Outline.rectangle(281.0, 194.0).points.reversed(), :own)
   expect layout.lengths.map(length => length.round_to(3)) == [257.271, 170.271, 257.271, 170.271]
 }
 

@@ -1,18 +1,14 @@
+import /tests/model { distance_to_segment }
+
 type Tenths = Int where -40 <= it <= 40
 type Halvings = Int where 2 <= it <= 8
-
-fn distance_to_chord(p: Point, from: Point, to: Point) -> F64 {
-  (offset, chord) = (p - from, to - from)
-  share = if from == to { 0.0 } else { (offset.dot(chord) / chord.dot(chord)).clamp(0.0, 1.0) }
-  (offset - chord * share).length()
-}
 
 // Sampling aims a little short, which would hide a bound that's a little too low.
 fn bound_holds(motion: Motion, start: F64, step: F64) -> Bool {
   (from, to) = (motion.sample_at(start), motion.sample_at(start + step))
   arc = List.filled_by(33, i => motion.position(start + step * F64(i) / 32))
   bound = motion.chord_error(from, to)
-  arc.all(p => distance_to_chord(p, from.point, to.point) <= bound + 1e-12)
+  arc.all(p => distance_to_segment(p, from.point, to.point) <= bound + 1e-12)
 }
 
 test "an arc is never further from its chord than the bound says" (

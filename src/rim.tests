@@ -1,9 +1,7 @@
 import ./outline { Outline }
 import ./plane { direction, distance_to_chord, origin }
-
-fn point(x: F64, y: F64) -> Point { Point { x, y } }
-
-fn ring() -> Frame { Frame.around(Outline.circle(20.0), Outline.circle(30.0)) }
+import /tests/inputs { dotted, ring }
+import /tests/model { point }
 
 fn places_of(frame: Frame, pins: [Point]) -> List<F64> { places(frame, pins, frame.resolution) }
 
@@ -75,15 +73,6 @@ test "no point of the outline is nearer to a pin than its place" (radii: [u8; 23
   for i, from in points {
     expect found <= distance_to_chord(pin - from, points[(i + 1) % 23] - from) + 1e-9
   }
-}
-
-fn dotted(corners: [Point], per_side: Int) -> Outline {
-  points = List.filled_by(corners.size * per_side, i => {
-    side = i / per_side
-    corners[side].mix(corners[(side + 1) % corners.size], F64(i % per_side) / F64(per_side))
-  })
-
-  Outline { points }
 }
 
 test "dotting an outline's sides moves no pin's place, on the outline or off it" {

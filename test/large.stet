@@ -1,23 +1,22 @@
 // Runs inputs far larger than a drawing needs.
 
 import guilloche { Band, Frame, Gears, Kit, Outline, Point, Ratio, Stage }
+import /tests/inputs { dotted, long_train, star }
 
 // A regular polygon of 300,000 points in all, whose first corner is at this angle.
-fn dotted(radius: F64, corners: Int, degrees: F64) -> Outline {
+fn fine_polygon(radius: F64, corners: Int, degrees: F64) -> Outline {
   turn = Point { x: degrees.to_radians().cos(), y: degrees.to_radians().sin() }
   ends = Outline.circle(radius, corners).points.map(p => p.rotate(turn))
-  per_side = 300_000 / corners
-  points = List.filled_by(corners * per_side, i => {
-    ends[i / per_side].mix(ends[(i / per_side + 1) % corners], F64(i % per_side) / F64(per_side))
-  })
-
-  Outline { points }
+  dotted(ends, 300_000 / corners)
 }
 
 // It takes a fraction of a second, unless each side is compared with a good share of the rest.
 fn joins_quickly(corners: Int, degrees: F64) {
   start = Clock.monotonic()
-  _ = Frame.point_to_point(dotted(50.0, corners, degrees), dotted(60.0, corners, degrees))
+  _ = Frame.point_to_point(
+    fine_polygon(50.0, corners, degrees),
+    fine_polygon(60.0, corners, degrees),
+  )
   if Clock.monotonic() - start > 10s {
     panic("slow to join {corners} corners at {degrees} degrees")
   }
@@ -28,8 +27,7 @@ fn pins_quickly(sides: Int) {
   start = Clock.monotonic()
   outer = Outline.circle(4000.0, sides)  // Its points are further apart than the tolerance.
   frame = Frame.around(Outline.circle(3990.0, sides), outer)
-  curve = Gears { stages: [Stage { track: :inside(96), wheel: 36, pen_offset: 20.0 }] }.curve()
-  band = Band.weave(curve, frame, 1, 0.1, petals: :count(sides + sides / 2), pins: outer.points)
+  band = Band.weave(star(), frame, 1, 0.1, petals: :count(sides + sides / 2), pins: outer.points)
   if band.gaps != List.filled_by(sides, i => if i < sides / 2 { 2 } else { 1 }) {
     panic("ties among {sides} sections didn't go to the first")
   }
@@ -38,13 +36,7 @@ fn pins_quickly(sides: Int) {
 }
 
 fn main() {
-  stages: List<Stage> = [
-    Stage { track: :inside(150), wheel: 97, pen_offset: 10.0 },
-    Stage { track: :inside(80), wheel: 53, pen_offset: 5.0 },
-    Stage { track: :inside(45), wheel: 31, pen_offset: 20.0 },
-  ]
-
-  curve = Gears { stages }.curve()
+  curve = long_train(3).curve()
   if curve.period != Ratio(97 * 53 * 31) { panic("a period of {curve.period}") }
   polyline = curve.trace(1.0)
   if polyline.size < 1_000_000 or polyline.first() != polyline.last() {

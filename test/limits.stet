@@ -1,6 +1,7 @@
 // Runs drawings on either side of the limit of 10,000,000 points.
 
-import guilloche { Band, Frame, Gears, Outline, Problem, Stage }
+import guilloche { Band, Outline, Problem }
+import /tests/inputs { long_train, ring, star }
 
 fn refuses(what: Str, count_points: fn() -> Int fails Problem) {
   count = count_points() catch :too_many_points(10_000_000) { return }
@@ -14,14 +15,7 @@ fn gives(what: Str, count: Int, expected: Int) {
 fn points_in(band: Band) -> Int { band.strands.sum(strand => strand.size) }
 
 fn main() {
-  stages: List<Stage> = [
-    Stage { track: :inside(150), wheel: 97, pen_offset: 10.0 },
-    Stage { track: :inside(80), wheel: 53, pen_offset: 5.0 },
-    Stage { track: :inside(45), wheel: 31, pen_offset: 20.0 },
-    Stage { track: :inside(96), wheel: 61, pen_offset: 5.0 },
-  ]
-
-  (three, four) = (Gears { stages: stages[..3] }.curve(), Gears { stages }.curve())
+  (three, four) = (long_train(3).curve(), long_train(4).curve())
   refuses("three gears", () => three.trace(0.05).size)
   refuses("four gears", () => four.trace(0.01).size)
   gives("a loose tolerance", three.trace(1.0).size, 3_001_422)
@@ -32,8 +26,7 @@ fn main() {
   traced = oval.trace(0.05).size
   if traced < 9_000_000 { panic("an oval of three gears gave only {traced} points") }
 
-  simple = Gears { stages: [Stage { track: :inside(96), wheel: 36, pen_offset: 20.0 }] }.curve()
-  frame = Frame.around(Outline.circle(20.0), Outline.circle(30.0))
+  (simple, frame) = (star(), ring())
   refuses("a billion copies", () => points_in(Band.weave(simple, frame, 1_000_000_000, 0.01)))
   refuses("a band of four gears", () => points_in(Band.weave(four, frame, 1, 0.01)))
   woven = points_in(Band.weave(simple, frame, 8000, 0.01, max_points: 20_000_000))

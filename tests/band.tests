@@ -1,12 +1,10 @@
 import guilloche { Arm, Band, Curve, Frame, Outline, Point }
+import ./checks { laps_along_the_inside }
+import ./inputs { ring, star }
 import ./ladder { Ladder }
 import ./model {
   Length, Radius, SmallArm, arm, arms_of, as_float, closed, filled_in, horseshoe, jagged, pair,
   pen_at, point, segment_lengths, stay_between, stay_near, turned,
-}
-
-fn ring(inner: F64, outer: F64) -> Frame {
-  Frame.around(Outline.circle(inner), Outline.circle(outer))
 }
 
 fn fills(band: Band, inner: Outline, outer: Outline) -> Bool {
@@ -130,18 +128,6 @@ test "a strand reaches the tip of a hairpin, whenever the pen turns back" (
   expect follows_pen(arms, [time, time + 0.5], 1.0.ldexp(-fineness))
 }
 
-// The length of the strand that lies along the inner outline, in laps.
-fn laps_along_the_inside(arms: [Arm]) -> F64 {
-  frame = Frame.point_to_point(Outline.rectangle(2.0, 2.0), Outline.rectangle(8.0, 8.0))
-  strand = Band.weave(Curve(arms), frame, 1, 0.01).strands[0]
-  var length = 0.0
-  for i, segment in segment_lengths(strand) {
-    if strand[i..i + 2].all(p => p.max_abs_component() < 1.0 + 1e-9) { length += segment }
-  }
-
-  length / 8
-}
-
 test "a curve that starts at its own center still has each petal in its place" {
   (teeth, wheel) = each((5, 2), (7, 3), (2, 1), (3, 1), (96, 36), (12, 5))
   arms = pair(:inside(teeth), wheel, F64(wheel - teeth) * each(1.0, 1.0 + 1e-13)).arms()
@@ -256,8 +242,8 @@ test "moving a curve doesn't change its band" (others: [SmallArm; 3], doublings:
 }
 
 test "the finest tolerance that a band offers is accepted" {
-  (curve, frame) = (pair(:inside(96), 36, 20.0).curve(), ring(10.0, 20.0))
-  finest = finest_tolerance(curve, frame)
+  (curve, frame) = (star(), ring(10.0, 20.0))
+  finest = finest_band_tolerance(curve, frame)
   expect Band.weave(curve, frame, 1, finest, max_points: 1000) fails :too_many_points(1000)
 }
 
@@ -269,7 +255,7 @@ test "a ripple that's nearly lost in rounding can't be woven to a fine tolerance
 type Faintness = Int where 24 <= it <= 45
 type Petals = Int where 1 <= it <= 5
 
-fn finest_tolerance(curve: Curve, frame: Frame) -> F64 {
+fn finest_band_tolerance(curve: Curve, frame: Frame) -> F64 {
   _ = Band.weave(curve, frame, 1, 0.0) catch :tolerance_too_fine(finest) { return finest }
   panic("no band can be woven exactly")
 }
@@ -282,7 +268,7 @@ test "a band meets the tolerance that it offers, however faint its curve's rippl
   (inner, outer) = (Outline.circle(20.0, 5), Outline.circle(40.0, 5))
   (frame, model) = (Frame.around(inner, outer), ladder.by_rays(inner, outer))
   curve = Curve([arm(1.0, 1), arm(1.0.ldexp(-faintness), 1 + petals, F64(degrees))])
-  tolerance = max(finest_tolerance(curve, frame), 1e-4)
+  tolerance = max(finest_band_tolerance(curve, frame), 1e-4)
 
   // So faint a ripple unrolls to a sine wave.
   expected = List.filled_by(997, i => {
@@ -315,7 +301,7 @@ test "a band is the same in any unit of length that's accepted" {
 }
 
 test "a band that can't be made is refused" {
-  (curve, frame) = (pair(:inside(96), 36, 20.0).curve(), ring(10.0, 20.0))
+  (curve, frame) = (star(), ring(10.0, 20.0))
   expect Band.weave(curve, frame, 0, 0.1) fails :too_few_copies(0)
   expect Band.weave(curve, frame, 3, each(0.0, -1.0, F64.nan())) fails :tolerance_too_fine(_)
   expect Band.weave(Curve([arm(1.0, 1)]), frame, 3, 0.1) fails :curve_is_a_circle

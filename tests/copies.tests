@@ -1,7 +1,8 @@
 // How far apart the copies of a stretched curve are.
 
 import guilloche { Band, Curve, Point }
-import ./cases { fingerprint, gears, ring, strands_of }
+import ./checks { fingerprint, strands_of }
+import ./inputs { ring, star }
 import ./model { arm, pair, point, stay_near_any, turned }
 
 // Whether each copy in the ring is the one before it, turned by this angle.
@@ -15,7 +16,7 @@ fn are_turned_by(band: Band, degrees: F64) -> Bool {
 }
 
 test "an oval's copies are as far apart as before the stretch" {
-  oval = gears().stretched(1.0, 0.999)
+  oval = star().stretched(1.0, 0.999)
   band = Band.weave(oval, ring(), 4, 0.01)
   expect oval.symmetry == :order(2) and band.gaps == [2] and are_turned_by(band, 11.25)
   expect are_turned_by(Band.weave(oval, ring(), 4, 0.01, petals: :count(6)), 3.75)
@@ -23,7 +24,7 @@ test "an oval's copies are as far apart as before the stretch" {
 
 // The fingerprint was taken when the copies still shared out a whole gap.
 test "an oval's first copy hasn't changed by a bit" {
-  band = Band.weave(gears().stretched(1.0, 0.999), ring(), 4, 0.01)
+  band = Band.weave(star().stretched(1.0, 0.999), ring(), 4, 0.01)
   expect fingerprint(strands_of(band, 0)) == 16_134_902_478_751_372_483
 }
 
@@ -40,8 +41,8 @@ test "a stretched circle's copies share out a whole gap" {
 }
 
 test "so do those of a curve whose order a stretch has raised" {
-  star = Curve(model.stretched(pair(:inside(96), 36, 20.0).arms(), 1.0, 0.5)).stretched(1.0, 2.0)
-  expect star.symmetry == :order(8) and are_turned_by(Band.weave(star, ring(), 4, 0.01), 11.25)
+  again = Curve(model.stretched(pair(:inside(96), 36, 20.0).arms(), 1.0, 0.5)).stretched(1.0, 2.0)
+  expect again.symmetry == :order(8) and are_turned_by(Band.weave(again, ring(), 4, 0.01), 11.25)
 }
 
 type Loops = Int where 3 <= it <= 12

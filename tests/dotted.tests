@@ -1,12 +1,9 @@
 // Pins on outlines that have very many points to a side.
 
-import guilloche { Frame, Point }
-import ./cases { weave }
-import ./model { dotted, point, stay_near_any }
-
-fn corners(x: F64, y: F64) -> List<Point> {
-  [point(x, y), point(-x, y), point(-x, -y), point(x, -y)]
-}
+import guilloche { Frame }
+import ./checks { weave }
+import ./inputs { corners, dotted }
+import ./model { point, stay_near_any }
 
 test "a finely dotted square border takes pins at its corners" {
   outer = corners(60.0, 60.0)

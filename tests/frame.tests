@@ -1,4 +1,5 @@
 import guilloche { Frame, Outline, Point }
+import ./inputs { corners }
 import ./ladder
 import ./model { Radius, closed, distance, horseshoe, jagged, point, polygon, stay_near, turned }
 
@@ -76,9 +77,7 @@ fn respelled(outline: Outline, is_backward: Bool, ending: Ending) -> Outline {
   Outline { points }
 }
 
-fn square(half: Int) -> Outline {
-  polygon([(half, half), (-half, half), (-half, -half), (half, -half)])
-}
+fn square(half: Int) -> Outline { Outline { points: corners(F64(half), F64(half)) } }
 
 test "a closed square is joined to a plain one" {
   endings: (Ending, Ending) = each((:closed, :open), (:open, :closed))

@@ -1,4 +1,4 @@
-import guilloche { Gears, Point, Ratio, Stage, Track }
+import guilloche { Gears, Point, Ratio, Stage }
 import ./model { as_float, distance, pair, point, turned }
 
 test "a wheel of 36 on a track of 96 draws eight petals in three laps" {

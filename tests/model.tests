@@ -71,20 +71,8 @@ pub fn distance_to_segment(p: Point, a: Point, b: Point) -> F64 {
   (p - a - span * share).length()
 }
 
-// Whether every point is near the polyline. Each search begins at the segment that matched last.
 pub fn stay_near(points: [Point], polyline: [Point], limit: F64) -> Bool {
-  segments = polyline.size - 1
-  var at = 0
-  for p in points {
-    var tried = 0
-    while not (distance_to_segment(p, polyline[at], polyline[at + 1]) <= limit) {
-      tried += 1
-      if tried == segments { return false }
-      at = (at + 1) % segments
-    }
-  }
-
-  true
+  stay_near_any(points, [polyline], limit)
 }
 
 // Whether every point is near one of the polylines. Each search spreads out both ways from the
@@ -126,16 +114,6 @@ pub fn polygon(corners: [(Int, Int)]) -> Outline {
 // The outline, turned about the origin and then moved.
 pub fn placed(outline: Outline, turns: F64, offset: Point) -> Outline {
   Outline { points: outline.points.map(p => turned(p, turns) + offset) }
-}
-
-// The same shape, with this many even points to a side.
-pub fn dotted(corners: [Point], per_side: Int) -> Outline {
-  points = List.filled_by(corners.size * per_side, i => {
-    side = i / per_side
-    corners[side].mix(corners[(side + 1) % corners.size], F64(i % per_side) / F64(per_side))
-  })
-
-  Outline { points }
 }
 
 pub type Radius = Int where 1 <= it <= 30

@@ -2,11 +2,11 @@
 // gap, and knows nothing of which strand that's on.
 
 import guilloche { Arm, Band, Curve, Frame, Outline, Point }
-import ./cases { strands_of }
+import ./checks { laps_along_the_inside, strands_of }
 import ./ladder { Polar, polar_at }
 import ./model {
   Radius, SmallArm, Tenths, arm, arms_of, as_float, distance, factors, filled_in, jagged, pair,
-  point, segment_lengths, stay_between, stay_near, stay_near_any, stretched,
+  point, stay_between, stay_near, stay_near_any, stretched,
 }
 
 // How many laps along the frame something is, if it's this many gaps on from the first place.
@@ -199,14 +199,8 @@ test "and for ovals, plump or thin, at a fine tolerance" {
 test "a run along the inner outline is narrowed or widened with its petal" {
   (own, count) = (each(2, 3, 8), each(1, 5, 12))
   pins: List<Point> = each([], [point(1.0, 9.0)])
-  curve = Curve([arm(1.0, 1, 20.0), arm(1.0, 1 - own, each(20.0, 200.0, 57.0))])
-  frame = Frame.point_to_point(Outline.rectangle(2.0, 2.0), Outline.rectangle(8.0, 8.0))
-  var laps = 0.0
-  for strand in Band.weave(curve, frame, 1, 0.01, petals: :count(count), pins: pins).strands {
-    for i, length in segment_lengths(strand) {
-      if strand[i..i + 2].all(p => p.max_abs_component() < 1.0 + 1e-9) { laps += length / 8 }
-    }
-  }
+  arms = [arm(1.0, 1, 20.0), arm(1.0, 1 - own, each(20.0, 200.0, 57.0))]
+  laps = laps_along_the_inside(arms, :count(count), pins)
 
   // Each petal's run was half a lap, and is now own/count of that.
   expect laps.is_near(F64(own) / 2, 0.01 * F64(own))

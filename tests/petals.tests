@@ -1,5 +1,6 @@
 import guilloche { Band, Curve, Frame, Outline, Petals }
-import ./cases { border, fingerprint, gears, has_even_tips, refusal, ring, strands_of, tips, weave }
+import ./checks { fingerprint, has_even_tips, refusal, strands_of, tips, weave }
+import ./inputs { border, ring, star }
 import ./model { arm, pair, placed, point, stay_near, turned }
 
 test "two copies of 20 petals are a strand each, and share out the gap" {
@@ -54,13 +55,13 @@ test "a count below 1 is refused" {
 test "a huge count is refused for its points" {
   count = each(1_000_000_000, Int.max_value())
   expect weave(ring(), 1, :count(count)) fails :too_many_points(10_000_000)
-  expect Band.weave(gears(), ring(), 1, 0.01, count, :count(count)) fails :too_many_points(_)
+  expect Band.weave(star(), ring(), 1, 0.01, count, :count(count)) fails :too_many_points(_)
 }
 
 test "max_points covers all the strands of all the copies" {
   size = weave(ring(), 2, :count(21)).strands.sum(strand => strand.size)
-  expect Band.weave(gears(), ring(), 2, 0.01, size, :count(21)) succeeds
-  expect Band.weave(gears(), ring(), 2, 0.01, size - 1, :count(21)) fails :too_many_points(_)
+  expect Band.weave(star(), ring(), 2, 0.01, size, :count(21)) succeeds
+  expect Band.weave(star(), ring(), 2, 0.01, size - 1, :count(21)) fails :too_many_points(_)
 }
 
 test "a curve with too many petals to weave can lend its pattern to a few" {

@@ -1,10 +1,7 @@
 import guilloche { Band, Frame, Gears, Outline, Petals, Point, Stage }
-import ./cases { border, gears, has_even_tips, refusal, ring, strands_of, weave }
+import ./checks { has_even_tips, refusal, strands_of, weave }
+import ./inputs { border, corners, ring, star }
 import ./model { closed, distance, placed, point, polygon, stay_near_any, turned }
-
-fn corners(x: F64, y: F64) -> List<Point> {
-  [point(x, -y), point(-x, y), point(x, y), point(-x, -y)]
-}
 
 fn pinned_border(petals: Petals) -> Band { weave(border(), 3, petals, corners(140.5, 97.0)) }
 
@@ -19,6 +16,12 @@ test "a pinned border has a tip at each corner, and is its own mirror image" {
   expect band.gaps == [21, 14, 21, 14]
   expect stay_near_any(corners(132.885, 89.385), strands_of(band, 0), 0.001)
   expect is_mirrored_in_both_axes(band)
+}
+
+test "the order in which pins are given doesn't matter" {
+  petals = each(Petals.own, :count(4), :count(71), :count(72), :spacing(12.0), :spacing(1000.0))
+  pins = each([3, 1, 0, 2], [2, 1, 0, 3]).map(i => corners(140.5, 97.0)[i])
+  expect weave(border(), 3, petals, pins) == pinned_border(petals)
 }
 
 test "each section has at least one gap, and the widest gets the next" {
@@ -75,10 +78,8 @@ test "a pinned band is held to max_points" {
   ) fails :too_many_points(10_000_000)
 
   (size, pins) = (pinned_border(:count(72)).strands.flatten().size, corners(140.5, 97.0))
-  expect Band.weave(gears(), border(), 3, 0.01, size, :count(72), pins) succeeds
-  expect Band.weave(gears(), border(), 3, 0.01, size - 1, :count(72), pins) fails :too_many_points(
-    _
-  )
+  expect Band.weave(star(), border(), 3, 0.01, size, :count(72), pins) succeeds
+  expect Band.weave(star(), border(), 3, 0.01, size - 1, :count(72), pins) fails :too_many_points(_)
 }
 
 test "a pin that all but lies on another's place gets no petal of its own" {
@@ -132,9 +133,9 @@ test "places are dropped as they would be in exact arithmetic, and each has a ti
   (frame, tolerance) = (Frame.point_to_point(inner, outer), F64(nearness) / 10)
   pins = marks.map(mark => turned(tenths_round(mark), turns))
   fewer = kept.map(mark => turned(tenths_round(mark), turns))
-  band = Band.weave(gears(), frame, 1, tolerance, petals: :spacing(30.0), pins: pins)
+  band = Band.weave(star(), frame, 1, tolerance, petals: :spacing(30.0), pins: pins)
   expect band.gaps.size == kept.size and stay_near_any(fewer, band.strands, 1e-9)
-  expect band == Band.weave(gears(), frame, 1, tolerance, petals: :spacing(30.0), pins: fewer)
+  expect band == Band.weave(star(), frame, 1, tolerance, petals: :spacing(30.0), pins: fewer)
 
   tips = band.strands.flatten().filter(p => stay_near_any([p], [closed(outer)], 1e-9))
   expect pins.all(pin => tips.any(tip => distance(pin, tip) <= 2 * tolerance))
@@ -144,18 +145,18 @@ test "places on either side of a narrow spike aren't near along the outline" {
   outer = polygon([(9, -9), (9, -1), (90, 0), (9, 1), (9, 9), (-9, 9), (-9, -9)])
   frame = Frame.around(Outline.circle(5.0, 7), outer)
   pins = [point(89.0, 0.02), point(89.0, -0.02)]
-  expect Band.weave(gears(), frame, 1, 0.1, pins: pins).gaps == [7, 1]
+  expect Band.weave(star(), frame, 1, 0.1, pins: pins).gaps == [7, 1]
 }
 
 test "a tolerance that's too fine is refused as such, however often a pin is repeated" {
   pins = List.filled(9, point(30.0, 1.0))
   tolerance = each(0.0, -1.0, F64.nan())
-  expect Band.weave(gears(), ring(), 1, tolerance, pins: pins) fails :tolerance_too_fine(_)
+  expect Band.weave(star(), ring(), 1, tolerance, pins: pins) fails :tolerance_too_fine(_)
 }
 
 test "a tolerance that's longer than the outline leaves just the first place" {
-  pins = corners(30.0, 30.0)
-  band = Band.weave(gears(), ring(), 1, each(1000.0, F64.infinity()), pins: pins)
+  pins = corners(30.0, 30.0).reversed()
+  band = Band.weave(star(), ring(), 1, each(1000.0, F64.infinity()), pins: pins)
   expect band.gaps == [8] and has_even_tips(band.strands, 8, 45.0)
 }
 
@@ -165,14 +166,14 @@ test "gaps are listed the way that angles grow, even if both outlines run the ot
     polygon([(20, 10), (20, -10), (-20, -10), (-20, 10)]),
   )
 
-  expect weave(frame, 1, :spacing(10.0), corners(20.0, 10.0)).gaps == [4, 2, 4, 2]
+  expect weave(frame, 1, :spacing(10.0), corners(20.0, 10.0).reversed()).gaps == [4, 2, 4, 2]
 }
 
 test "an oval's own count is too few for four pins, which the round curve takes" {
   pins = [point(30.0, 0.0), point(0.0, 30.0), point(-30.0, 0.0), point(0.0, -30.0)]
   expect weave(ring(), 1, :own, pins).gaps == [2, 2, 2, 2]
 
-  oval = gears().stretched(1.0, 0.999)
+  oval = star().stretched(1.0, 0.999)
   expect refusal(() => Band.weave(oval, ring(), 1, 0.01, pins: pins))
     == "a count of 2 is too few for 4 stretches between pins, which need a petal each"
   expect Band.weave(oval, ring(), 1, 0.01, petals: :count(6), pins: pins).gaps == [2, 2, 1, 1]

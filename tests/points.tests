@@ -1,20 +1,8 @@
 // Curve.point_at is right to within a billionth of the reach.
 
-import guilloche { Curve, Gears, Stage }
+import guilloche { Curve }
+import ./inputs { long_train }
 import ./model { Tenths, arm, distance, factors, point, turned }
-
-const train: List<(Int, Int, Int)> = [
-  (150, 97, 10),
-  (80, 53, 5),
-  (45, 31, 20),
-  (96, 61, 5),
-  (105, 59, 5),
-  (96, 47, 5),
-  (105, 43, 5),
-  (96, 41, 5),
-  (96, 37, 5),
-  (96, 29, 5),
-]
 
 test "a long train of gears has its pen in the right place" {
   (count, fraction, x, y) = each(
@@ -26,11 +14,7 @@ test "a long train of gears has its pen in the right place" {
     (8, 0.7, 38.5803047, -42.0098147),
   )
 
-  stages = train[..count].map(((ring, wheel, offset)) => {
-    Stage { track: :inside(ring), wheel, pen_offset: F64(offset) }
-  })
-
-  expect distance(Gears { stages }.curve().point_at(fraction), point(x, y)) <= 1e-6
+  expect distance(long_train(count).curve().point_at(fraction), point(x, y)) <= 1e-6
 }
 
 type Numerator = Int where -9_007_199_254_740_991 <= it <= 9_007_199_254_740_991

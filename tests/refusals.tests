@@ -1,7 +1,8 @@
 // How refusals are worded, and which is given when several apply.
 
 import guilloche { Band, Curve, Frame, Outline, Point }
-import ./cases { gears, refusal, ring }
+import ./checks { refusal }
+import ./inputs { ring, star }
 import ./model { arm, pair, point }
 
 // The tolerance of 0 is one more thing that's wrong.
@@ -17,7 +18,7 @@ test "a band is refused for its copies, pins, count, size, curve and tolerance, 
   expect band_refusal(circle, 1, 1_000_000_000, [])
     == "it would take more points than max_points, which is 10000000"
   expect band_refusal(circle, 1, 8, []) == "a circle has no rise and fall to stretch across a band"
-  expect band_refusal(gears(), 1, 8, [])
+  expect band_refusal(star(), 1, 8, [])
     == "the tolerance has to be at least 3e-11, because of rounding"
 }
 

@@ -1,7 +1,8 @@
 // Curves that are stretched many times in a row.
 
 import guilloche { Band, Curve }
-import ./cases { finest_tolerance, gears, ring }
+import ./checks { finest_tolerance }
+import ./inputs { ring, star }
 import ./model { SmallArm, arm, arms_of, distance, point, stretched }
 
 fn stretched_often(take curve: Curve, times: Int, x: F64, y: F64) -> Curve {
@@ -15,9 +16,9 @@ fn there_and_back(curve: Curve, times: Int, x: F64, y: F64) -> Curve {
 
 test "a star that's squeezed in steps and stretched back has its order again" {
   (factor, times) = each((0.95, 28), (0.9, 45), (0.99, 70), (1.1, 91), (0.99, 5000))
-  star = there_and_back(gears(), times, factor, 1.0)
-  expect star.symmetry == :order(8) and Band.weave(star, ring(), 4, 0.01).gaps == [8]
-  expect star.stretched(1.0, 0.999999999).symmetry == :order(2)
+  again = there_and_back(star(), times, factor, 1.0)
+  expect again.symmetry == :order(8) and Band.weave(again, ring(), 4, 0.01).gaps == [8]
+  expect again.stretched(1.0, 0.999999999).symmetry == :order(2)
 }
 
 type Steps = Int where 1 <= it <= 5000
@@ -52,7 +53,7 @@ test "a circle that's squeezed in steps and stretched back is refused as one" {
 }
 
 test "equal factors never change the order, however many there are" {
-  curve = gears().stretched(1.0, 1.0 + each(0.0, 1e-15, 1e-14, 1e-12))
+  curve = star().stretched(1.0, 1.0 + each(0.0, 1e-15, 1e-14, 1e-12))
   expect there_and_back(curve, 5000, 0.99, 0.99).symmetry == curve.symmetry
 }
 
@@ -77,11 +78,11 @@ test "rounding doesn't build up beyond what the finest tolerance allows for" (
 // The steps aren't quite undone, so the petals that a trace copies aren't quite alike.
 test "a trace meets its finest tolerance after 10,000 stretches" {
   set_time_limit(120s)
-  star = there_and_back(gears(), 5000, 0.95, 1.0)
-  (width, tolerance) = (0.95.pow(5000.0) * (1 / 0.95).pow(5000.0), finest_tolerance(star))
-  polyline = star.trace(tolerance)
+  again = there_and_back(star(), 5000, 0.95, 1.0)
+  (width, tolerance) = (0.95.pow(5000.0) * (1 / 0.95).pow(5000.0), finest_tolerance(again))
+  polyline = again.trace(tolerance)
   for i in 0..8 {
-    tip = gears().point_at(F64(i) / 8) * point(width, 1.0)
+    tip = star().point_at(F64(i) / 8) * point(width, 1.0)
     expect distance(polyline[(polyline.size - 1) / 8 * i], tip) <= tolerance
   }
 }

@@ -1,5 +1,6 @@
 import guilloche { Arm, Band, Curve, Ratio }
-import ./cases { fingerprint, gears, ring }
+import ./checks { fingerprint, refusal }
+import ./inputs { ring, star }
 import ./model {
   SmallArm, Tenths, arm, arms_of, distance, factors, pair, point, stay_near, stretched, turned,
 }
@@ -45,21 +46,17 @@ test "a band is woven from the stretched shape" {
 }
 
 test "factors of 1 and 1 change nothing, and nor do ones that multiply to those" {
-  same = each(gears().stretched(1.0, 1.0), gears().stretched(5.0, 0.25).stretched(0.2, 4.0))
-  expect same.symmetry == :order(8) and same.trace(0.01) == gears().trace(0.01)
-  expect Band.weave(same, ring(), 2, 0.01) == Band.weave(gears(), ring(), 2, 0.01)
-}
-
-fn refusal(x: F64, y: F64) -> Text {
-  _ = seal().stretched(x, y) catch problem { return "{problem}" }
-  "it wasn't refused"
+  same = each(star().stretched(1.0, 1.0), star().stretched(5.0, 0.25).stretched(0.2, 4.0))
+  expect same.symmetry == :order(8) and same.trace(0.01) == star().trace(0.01)
+  expect Band.weave(same, ring(), 2, 0.01) == Band.weave(star(), ring(), 2, 0.01)
 }
 
 test "a factor that isn't finite and above 0 is refused, and the first if both are" {
   factor = each(0.0, -0.0, -1.0, F64.infinity(), -F64.infinity(), F64.nan())
-  expect each(refusal(factor, 1.0), refusal(1.0, factor), refusal(1e308, factor))
+  (x, y) = each((factor, 1.0), (1.0, factor), (1e308, factor))
+  expect refusal(() => seal().stretched(x, y))
     == "a factor to stretch by has to be finite and above 0, and can't be {factor}"
-  expect refusal(-2.0, -3.0).ends_with("can't be -2")
+  expect refusal(() => seal().stretched(-2.0, -3.0)).ends_with("can't be -2")
 }
 
 test "a stretch is too large where arms of that length would be" {
@@ -78,9 +75,9 @@ test "factors may multiply to more or less than a float holds" {
   expect Curve([arm(down, 1)]).stretched(up, 1.0).stretched(up, 1.0).point_at(0.0).x == up
 
   y = each(1.0, down)
-  speck = gears().stretched(down, y).stretched(down, y)
+  speck = star().stretched(down, y).stretched(down, y)
   expect speck.trace(0.01).all(p => p.x.abs() < 1e-13 and p.y.is_finite())
-  expect speck.stretched(up, 1 / y).stretched(up, 1 / y).trace(0.01) == gears().trace(0.01)
+  expect speck.stretched(up, 1 / y).stretched(up, 1 / y).trace(0.01) == star().trace(0.01)
 }
 
 test "a stretch scales the finest tolerance" {
@@ -101,7 +98,7 @@ test "unequal factors leave half a turn of the symmetry at most" {
 }
 
 test "factors that are equal but for rounding keep all of it" {
-  curve = each(gears(), Curve([arm(1.0, 1)]), Curve([arm(1.0, 1), arm(1e-30, -1)]))
+  curve = each(star(), Curve([arm(1.0, 1)]), Curve([arm(1.0, 1), arm(1e-30, -1)]))
   expect curve.stretched(0.1, 0.3).stretched(3.0, 1.0).symmetry == curve.symmetry
 }
 

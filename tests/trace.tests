@@ -1,7 +1,7 @@
+import guilloche { Arm, Curve, Ratio }
 import math { tau }
-
-import guilloche { Arm, Curve, Gears, Ratio, Stage }
-import ./cases { finest_tolerance }
+import ./checks { finest_tolerance }
+import ./inputs { long_train, star }
 import ./model {
   SmallArm, Tenths, arm, arms_of, as_float, distance, factors, filled_in, pair, pen_at, point,
   segment_lengths, stay_near, stretched, turned,
@@ -74,7 +74,7 @@ test "a circle takes few more points than the fewest that would do" {
 }
 
 test "the polyline has the curve's symmetry" {
-  polyline = pair(:inside(96), 36, 20.0).curve().trace(0.5)
+  polyline = star().trace(0.5)
   petal = (polyline.size - 1) / 8
   for i in petal..polyline.size {
     expect distance(polyline[i], turned(polyline[i - petal], 3.0 / 8)) < 1e-12
@@ -112,7 +112,7 @@ test "the finest tolerance allows for the rounding in a fast arm's angle" {
 }
 
 test "max_points is exact, and refuses a huge curve at once" {
-  curve = pair(:inside(96), 36, 20.0).curve()
+  curve = star()
   size = curve.trace(0.01).size
   expect curve.trace(0.01, max_points: size).size == size
   expect curve.trace(0.01, max_points: each(size - 1, 0, Int.min_value())) fails :too_many_points(_)
@@ -143,14 +143,7 @@ test "a curve whose rounding overflows is refused, even at an infinite tolerance
 
 // test/limits.stet tries to trace it.
 test "a curve that's too long to trace still has its period, symmetry and points" {
-  stages: List<Stage> = [
-    Stage { track: :inside(150), wheel: 97, pen_offset: 10.0 },
-    Stage { track: :inside(80), wheel: 53, pen_offset: 5.0 },
-    Stage { track: :inside(45), wheel: 31, pen_offset: 20.0 },
-    Stage { track: :inside(96), wheel: 61, pen_offset: 5.0 },
-  ]
-
-  gears = Gears { stages }
+  gears = long_train(4)
   curve = gears.curve()
   expect curve.period == Ratio(9_721_631) and curve.symmetry == :order(1)
   expect distance(curve.point_at(0.25), pen_at(gears.arms(), 9_721_631.0 / 4)) < 1e-5

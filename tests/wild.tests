@@ -3,6 +3,7 @@
 import guilloche {
   Arm, Band, Curve, Frame, Gears, Outline, Petals, Point, Problem, Ratio, Stage, Track,
 }
+import ./inputs { star }
 import ./model { SmallArm, arm, arms_of, filled_in, pair, point, stay_between, stay_near_any }
 
 fn is_drawable(polyline: [Point]) -> Bool {
@@ -66,7 +67,7 @@ test "any stretches" (others: [SmallArm; 3], given: [(F64, F64); 2], tolerance: 
 test "an oval is drawn however thin it is, at any size" {
   curve = each(
     Curve([arm(1.0, 1, 17.0)]),
-    pair(:inside(96), 36, 20.0).curve(),
+    star(),
     pair(:inside(5), 2, 3.0).curve(),  // It goes through its center.
   )
 

@@ -1,20 +1,12 @@
-// The gears and frames that the tests of petals and pins share, and a way to find a band's tips.
+// What several tests ask of a band, a curve or a refusal.
 
-import guilloche { Band, Curve, Frame, Outline, Petals, Point, Problem }
-import ./model { closed, distance, pair, point, stay_near, turned }
+import guilloche { Arm, Band, Curve, Frame, Outline, Petals, Point, Problem }
+import ./inputs { star }
+import ./model { closed, distance, point, segment_lengths, stay_near, turned }
 
-// They have 8 petals, and the pen moves on 3 gaps from one tip to the next.
-pub fn gears() -> Curve { pair(:inside(96), 36, 20.0).curve() }
-
-pub fn ring() -> Frame { Frame.around(Outline.circle(20.0), Outline.circle(30.0)) }
-
-// Its length is 855.086.
-pub fn border() -> Frame {
-  Frame.point_to_point(Outline.rectangle(249.0, 162.0, 10.0), Outline.rectangle(281.0, 194.0, 26.0))
-}
-
+// A band of the star, at the usual tolerance.
 pub fn weave(frame: Frame, copies: Int, petals: Petals, pins: [Point] = []) -> Band {
-  Band.weave(gears(), frame, copies, 0.01, petals: petals, pins: pins)
+  Band.weave(star(), frame, copies, 0.01, petals: petals, pins: pins)
 }
 
 pub fn strands_of(band: Band, number: Int) -> [List<Point>] {
@@ -47,6 +39,7 @@ pub fn finest_tolerance(curve: Curve) -> F64 {
   panic("no curve can be traced exactly")
 }
 
+// It changes if any point does, by as little as a bit.
 pub fn fingerprint(polylines: [List<Point>]) -> u64 {
   var hash = u64(0)
   for p in polylines.flatten() {
@@ -54,4 +47,17 @@ pub fn fingerprint(polylines: [List<Point>]) -> u64 {
   }
 
   hash
+}
+
+// The length of a copy that lies along the inner outline of a square frame, in laps.
+pub fn laps_along_the_inside(arms: [Arm], petals: Petals = :own, pins: [Point] = []) -> F64 {
+  frame = Frame.point_to_point(Outline.rectangle(2.0, 2.0), Outline.rectangle(8.0, 8.0))
+  var length = 0.0
+  for strand in Band.weave(Curve(arms), frame, 1, 0.01, petals: petals, pins: pins).strands {
+    for i, segment in segment_lengths(strand) {
+      if strand[i..i + 2].all(p => p.max_abs_component() < 1.0 + 1e-9) { length += segment }
+    }
+  }
+
+  length / 8
 }
