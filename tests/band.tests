@@ -1,10 +1,12 @@
+// Bands at their curve's own count, without pins.
+
 import guilloche { Arm, Band, Curve, Frame, Outline, Point }
-import ./checks { laps_along_the_inside }
+import ./checks { laps_along_the_inside, strands_of }
 import ./inputs { ring, star }
 import ./ladder { Ladder }
 import ./model {
   Length, Radius, SmallArm, arm, arms_of, as_float, closed, filled_in, horseshoe, jagged, pair,
-  pen_at, point, segment_lengths, stay_between, stay_near, turned,
+  pen_at, point, segment_lengths, stay_between, stay_near, stay_near_any, turned,
 }
 
 fn fills(band: Band, inner: Outline, outer: Outline) -> Bool {
@@ -64,6 +66,15 @@ test "the copies share out the gap between petals, however many there are of eit
   )
 
   expect matches_model(gears.arms(), frame, model, copies, 0.05)
+}
+
+test "the second of two copies of a figure of eight lies on the first" {
+  eight = Curve([arm(1.0, 1), arm(1.0, -1), arm(0.5, 2), arm(-0.5, -2)])
+  expect eight.symmetry == :order(1)
+
+  band = Band.weave(eight, ring(), 2, 0.01)
+  off_the_edge = strands_of(band, 1).flatten().filter(p => p.length() > 20.01)
+  expect not off_the_edge.is_empty() and stay_near_any(off_the_edge, strands_of(band, 0), 0.02)
 }
 
 type Copies = Int where 1 <= it <= 3

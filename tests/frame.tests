@@ -1,3 +1,5 @@
+// Which outlines make a frame, and where its points are.
+
 import guilloche { Frame, Outline, Point }
 import ./inputs { corners }
 import ./ladder

@@ -1,5 +1,8 @@
+// The curves of gears, against a model that rolls each wheel.
+
 import guilloche { Gears, Point, Ratio, Stage }
-import ./model { as_float, distance, pair, point, turned }
+import ./inputs { long_train }
+import ./model { as_float, distance, pair, pen_at, point, turned }
 
 test "a wheel of 36 on a track of 96 draws eight petals in three laps" {
   curve = pair(each(:inside(96), :outside(96)), 36, 20.0).curve()
@@ -123,4 +126,25 @@ test "a radius per tooth of 0 or less is an ordinary length" {
   gears = Gears { ..pair(:inside(96), 36, 20.0), radius_per_tooth: each(0.0, -0.5) }
   curve = gears.curve()
   expect distance(curve.point_at(0.3), rolled(gears, 0.3 * as_float(curve.period))) < 1e-9
+}
+
+test "a long train of gears has its pen in the right place" {
+  (count, fraction, x, y) = each(
+    (10, 0.5, -95.0, 0.0),
+    (10, 0.25, -55.0, -52.0),
+    (10, -0.75, -55.0, -52.0),
+    (10, 0.7, 13.1831670, -2.6391865),
+    (9, 0.5, -23.0, 0.0),
+    (8, 0.7, 38.5803047, -42.0098147),
+  )
+
+  expect distance(long_train(count).curve().point_at(fraction), point(x, y)) <= 1e-6
+}
+
+// test/limits.stet tries to trace it.
+test "a curve that's too long to trace still has its period, symmetry and points" {
+  gears = long_train(4)
+  curve = gears.curve()
+  expect curve.period == Ratio(9_721_631) and curve.symmetry == :order(1)
+  expect distance(curve.point_at(0.25), pen_at(gears.arms(), 9_721_631.0 / 4)) < 1e-5
 }

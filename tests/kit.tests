@@ -1,3 +1,5 @@
+// The gears that a kit suggests.
+
 import guilloche { Kit, Pairing, Track }
 import ./model { as_float, distance, pair, point }
 

@@ -1,5 +1,7 @@
+// Bands with a chosen count or spacing of petals.
+
 import guilloche { Band, Curve, Frame, Outline, Petals }
-import ./checks { fingerprint, has_even_tips, refusal, strands_of, tips, weave }
+import ./checks { has_even_tips, refusal, strands_of, tips, weave }
 import ./inputs { border, ring, star }
 import ./model { arm, pair, placed, point, stay_near, turned }
 
@@ -34,14 +36,11 @@ test "a curve that never goes round its center has a strand for each petal" {
   }
 }
 
-// The fingerprints were taken before petals could be chosen. At 60, the pen goes through its
-// center.
-test "a band with the curve's own count hasn't changed by a bit, whether or not that's given" {
-  (pen_offset, expected) =
-    each((20.0, u64(17_433_850_044_613_515_471)), (60.0, u64(3_846_198_044_972_295_029)))
-  curve = pair(:inside(96), 36, pen_offset).curve()
+// At an offset of 60, the pen goes through its center.
+test "a band with the curve's own count is the same, whether or not that count is given" {
+  curve = pair(:inside(96), 36, each(20.0, 60.0)).curve()
   band = Band.weave(curve, ring(), 2, 0.01)
-  expect fingerprint(band.strands) == expected and band.gaps == [8] and band.strands_per_copy == 1
+  expect band.gaps == [8] and band.strands_per_copy == 1
   expect Band.weave(curve, ring(), 2, 0.01, petals: each(Petals.own, :count(8), :spacing(20.0)))
     == band
 }

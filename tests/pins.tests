@@ -1,6 +1,8 @@
+// Where pins put a band's tips, and how the sections between them share its petals.
+
 import guilloche { Band, Frame, Gears, Outline, Petals, Point, Stage }
 import ./checks { has_even_tips, refusal, strands_of, weave }
-import ./inputs { border, corners, ring, star }
+import ./inputs { border, corners, dotted, ring, star }
 import ./model { closed, distance, placed, point, polygon, stay_near_any, turned }
 
 fn pinned_border(petals: Petals) -> Band { weave(border(), 3, petals, corners(140.5, 97.0)) }
@@ -206,4 +208,19 @@ test "moving a frame and its pins moves the band likewise" {
     expected = unmoved.strands[i].map(p => p + center)
     expect stay_near_any(strand, [expected], 0.02) and stay_near_any(expected, [strand], 0.02)
   }
+}
+
+test "a finely dotted square border takes pins at its corners" {
+  outer = corners(60.0, 60.0)
+  frame = Frame.point_to_point(dotted(corners(50.0, 50.0), 20_000), dotted(outer, 20_000))
+  band = weave(frame, 1, :spacing(12.0), outer)
+  expect band.gaps == [9, 9, 9, 9] and stay_near_any(outer, band.strands, 1e-6)
+  expect weave(frame, 1, :spacing(12.0), [point(-60.0, -60.0)]).gaps == [37]
+}
+
+test "so does an oblong one" {
+  set_time_limit(120s)
+  (outer, dots) = (corners(140.5, 97.0), each(1, 50_000, 75_000))
+  frame = Frame.point_to_point(dotted(corners(124.5, 81.0), dots), dotted(outer, dots))
+  expect weave(frame, 1, :spacing(12.0), outer).gaps == [22, 15, 22, 15]
 }

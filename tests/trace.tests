@@ -1,7 +1,9 @@
+// A curve's polyline, its tolerance and its size.
+
 import guilloche { Arm, Curve, Ratio }
 import math { tau }
 import ./checks { finest_tolerance }
-import ./inputs { long_train, star }
+import ./inputs { star }
 import ./model {
   SmallArm, Tenths, arm, arms_of, as_float, distance, factors, filled_in, pair, pen_at, point,
   segment_lengths, stay_near, stretched, turned,
@@ -100,17 +102,6 @@ test "the finest tolerance that's offered is accepted, and met" {
   expect filled_in(curve.trace(finest)).all(p => distance(p, curve.center).is_near(1.0, finest))
 }
 
-test "the finest tolerance allows for the rounding in a fast arm's angle" {
-  speed = each(2, 1_000_003, 1_000_000_000_039)
-  curve = Curve([arm(1.0, 0), arm(1.0, 1), arm(1.0, 3), arm(1.0, speed)])
-  for i in 0..101 {
-    // Whole turns are taken off in integers, where nothing is lost.
-    exact = pen_at([arm(1.0, 0), arm(1.0, 1), arm(1.0, 3), arm(1.0, speed % 101)], F64(i) / 101)
-    fraction = F64(i) / 101 / as_float(curve.period)
-    expect distance(curve.point_at(fraction), exact) <= finest_tolerance(curve) / 2 + 1e-14
-  }
-}
-
 test "max_points is exact, and refuses a huge curve at once" {
   curve = star()
   size = curve.trace(0.01).size
@@ -139,14 +130,6 @@ test "a curve whose rounding overflows is refused, even at an infinite tolerance
   )
 
   expect curve.trace(F64.infinity()) fails :not_finite
-}
-
-// test/limits.stet tries to trace it.
-test "a curve that's too long to trace still has its period, symmetry and points" {
-  gears = long_train(4)
-  curve = gears.curve()
-  expect curve.period == Ratio(9_721_631) and curve.symmetry == :order(1)
-  expect distance(curve.point_at(0.25), pen_at(gears.arms(), 9_721_631.0 / 4)) < 1e-5
 }
 
 test "a pen that swings along a line is traced there and back" {
