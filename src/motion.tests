@@ -25,7 +25,7 @@ test "an arc is never further from its chord than the bound says" (
   }
 }
 
-test "nor is it where a small fast loop all but straightens a large slow one" {
+test "the bound on an arc's error holds where a small fast loop all but straightens a slow one" {
   (turns, strength) = (each(-6.0, 5.0, 20.0), each(0.5, 1.0, 2.0))
   slow = Rotor { start: direction(0.0), turns: 1.0 }
   fast = Rotor { start: direction(0.0) * strength / (turns * turns), turns }

@@ -58,7 +58,7 @@ test "a shape of more than 10,000,000 points is refused" {
   expect Outline.rectangle(40.0, 20.0, 5.0, per_corner) fails :outline_too_large(10_000_000)
 }
 
-test "the refusal gives the limit, and not max_points, which a shape doesn't take" {
+test "a shape that's too large is refused with its limit, and no mention of max_points" {
   said = "{Outline.circle(10.0, 10_000_001).points.size} points" catch problem { "{problem}" }
   expect said == "the outline would take more points than the limit of 10000000"
 }

@@ -25,7 +25,7 @@ test "of equally near points, the first along the frame is taken" {
   expect are_near(places_of(ring(), [origin]), [0.5 / 360])
 }
 
-test "so it is where the frame starts at one of them, in the middle of a side" {
+test "a tie goes to the frame's start, even if that's in the middle of a side" {
   sides = each(3..40)
   corners = Outline.circle(30.0, sides).points.map(p => p.rotate(direction(0.5 / F64(sides))))
   frame = Frame.around(Outline.circle(5.0, 7), Outline { points: corners })
@@ -75,7 +75,7 @@ test "no point of the outline is nearer to a pin than its place" (radii: [u8; 23
   }
 }
 
-test "dotting an outline's sides moves no pin's place, on the outline or off it" {
+test "dots that are further apart than rounding move no pin's place, on the outline or off it" {
   set_time_limit(120s)
   (sides, turn) = each((3, 0.0), (4, 0.125), (4, 0.04), (7, 0.3))
   corners = Outline.circle(60.0, sides).points.map(p => p.rotate(direction(turn)))

@@ -119,7 +119,7 @@ fn exact_turns(speed: Int, numerator: Int, halvings: Int) -> F64 {
   F64((i128(speed) * numerator).floor_mod(whole)) / F64(whole)
 }
 
-test "so has any chain of arms, however fast, at any fraction" (
+test "point_at is right for any chain of arms, however fast, at any fraction" (
   given: [(Int, Doublings, u8); 3],
   numerator: Numerator,
   halvings: Halvings,
@@ -157,7 +157,7 @@ test "what's left of two arms that all but cancel has its true length and angle"
   expect distance(curve.point_at(0.0), turned(point(left, 0.0), 30.0 / 360)) <= 1e-9 * curve.reach
 }
 
-test "so has an arm that's too short for a float to hold its angle, once it's stretched" {
+test "an arm that's too short for a float to hold its angle points the right way once stretched" {
   curve = Curve([arm(1e-322, 1, 10.0)]).stretched(1e300, 1e300)
   expect distance(curve.point_at(0.0), turned(point(1e-322 * 1e300, 0.0), 10.0 / 360))
     <= 1e-9 * curve.reach
@@ -169,7 +169,7 @@ type Exponent = Int where -1020 <= it <= 1000
 
 // Equal arms at even angles come to nothing. So if one of them is moved a little, the pen is as far
 // from the center as that arm's end has moved, which can be worked out with nothing canceling.
-test "so has what's left of any number of arms, of any size" (
+test "point_at is right for what's left of any number of arms that all but cancel, of any size" (
   sides: Sides,
   degrees: i8,
   closeness: [Closeness; 2],

@@ -93,7 +93,7 @@ test "a band is its curve, evenly shifted, to within twice the tolerance" (
   expect matches_model(arms, Frame.around(inner, outer), ladder.by_rays(inner, outer), copies, 1.0)
 }
 
-test "so it is where wide cells bend a nearly straight line" {
+test "a band is within twice the tolerance where wide cells bend a nearly straight line" {
   (inner, outer) = (Outline.circle(1.0, sides: each(3, 12)), Outline.circle(10.0, sides: 12))
   arms = [arm(10.0, 1), arm(1.0, each(2, -2, 6), 40.0)]
   expect matches_model(arms, Frame.around(inner, outer), ladder.by_rays(inner, outer), 2, 0.003)
@@ -189,7 +189,7 @@ test "a strand follows the pen past its center, however close and however soon a
   expect follows_pen(arms_with_roots(roots[0], roots[1]), times, 0.1)
 }
 
-test "so it does round a small loop that starts and ends at the center" {
+test "a strand follows the pen round a small loop that starts and ends at the center" {
   span = 1.0 / F64(each(32, 48, 64, 96, 100, 192))
   arms = arms_with_roots(point(1.0, 0.0), turned(point(1.0, 0.0), span))
   expect follows_pen(arms, [span / 2], 0.0005)
@@ -210,7 +210,7 @@ test "a band reaches both outlines and stays between them" (
   }
 }
 
-test "so it does round sharp corners, with cusps, and with a pen that goes through the center" {
+test "a band fills its frame round sharp corners, with cusps, and with a pen through the center" {
   (inner, outer) = each(
     horseshoe(),
     (Outline.rectangle(50.0, 20.0, 0.0, 4), Outline.rectangle(60.0, 30.0, 5.0, 4)),

@@ -6,7 +6,7 @@ import ./checks { fingerprint, strands_of }
 import ./inputs { ring, star }
 import ./model { arm, pair, point }
 
-test "a curve that isn't stretched hasn't changed by a bit, and nor has its pinned band" {
+test "a lopsided curve's trace and its pinned band match their fingerprints" {
   curve = Curve([arm(10.0, 2, 25.0), arm(3.0, -5, 70.0), arm(2.0, 16, 10.0), arm(7.0, 0, 40.0)])
   band = Band.weave(curve, ring(), 2, 0.01, petals: :count(9), pins: [point(3.0, 4.0)])
   expect fingerprint([curve.trace(0.01)]) == 217_377_263_262_971_317
@@ -21,7 +21,7 @@ test "a band at its curve's own count matches its fingerprint" {
   expect fingerprint(band.strands) == expected
 }
 
-test "an oval's first copy hasn't changed by a bit" {
+test "an oval's first copy matches its fingerprint" {
   band = Band.weave(star().stretched(1.0, 0.999), ring(), 4, 0.01)
   expect fingerprint(strands_of(band, 0)) == 16_134_902_478_751_372_483
 }

@@ -173,7 +173,7 @@ test "outlines that can be joined still can, however often both repeat their fir
   }
 }
 
-// NOTES.md says why this frame is kept.
+// One closing pair stays, by the rule on closing points in NOTES.md.
 test "outlines that run opposite ways and are both closed twice are joined a corner out of step" {
   (hole, rim) = (Outline.circle(1.0, 12), Outline.circle(3.0, 12))
   inner = respelled(respelled(hole, true, :closed), false, :closed)
@@ -333,7 +333,7 @@ test "an outline that crosses itself has no inside to fit a band to" {
   expect Frame.point_to_point(inner, outer) fails :crosses_itself_near(_)
 }
 
-test "nor has an outer outline whose arms overlap, though each of its cells is convex" {
+test "an outer outline whose arms overlap is refused, though each of its cells is convex" {
   inner = horseshoe().0
   outer = polygon([(0, 0), (30, 0), (30, 30), (14, 30), (20, 10), (10, 10), (16, 31), (0, 30)])
   expect Frame.point_to_point(inner, outer) fails :crosses_itself_near(_)

@@ -46,7 +46,7 @@ test "a suggestion can be drawn, however many teeth it has and however slight th
 type Teeth = Int where 1 <= it <= 24
 type Petals = Int where 1 <= it <= 8
 
-test "the suggestions are the pairs whose curves have that symmetry" (
+test "the suggestions are the pairs whose curves have the petals that were asked for" (
   rings: [Teeth; 3],
   wheels: [Teeth; 5],
   petals: Petals,

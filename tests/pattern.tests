@@ -145,7 +145,7 @@ test "a band is its curve's petal in every gap, to within twice the tolerance" (
   )
 }
 
-test "so it is at a fine tolerance, however the gaps differ from the curve's and each other" {
+test "a band matches the model at a fine tolerance, however its gaps differ" {
   set_time_limit(120s)
   arms: List<Arm> = each(
     pair(:inside(96), 36, 20.0).arms(),
@@ -160,7 +160,7 @@ test "so it is at a fine tolerance, however the gaps differ from the curve's and
   expect matches_model(Curve(arms), arms, Outline.circle(10.0, 5), Outline.circle(15.0, 7), order)
 }
 
-test "so it is for a stretched curve" (
+test "a stretched curve's band is its petal in every gap, to within twice the tolerance" (
   others: [SmallArm; 3],
   tenths: [Tenths; 2],
   copies: Copies,
@@ -178,7 +178,7 @@ test "so it is for a stretched curve" (
   expect matches_model(oval, stretched(arms, x, y), inner, outer, order)
 }
 
-test "and for ovals, plump or thin, at a fine tolerance" {
+test "the band of a plump or thin oval matches the model at a fine tolerance" {
   set_time_limit(120s)
   arms: List<Arm> = each(
     [arm(1.0, -1, 20.0)],

@@ -218,7 +218,7 @@ test "a finely dotted square border takes pins at its corners" {
   expect weave(frame, 1, :spacing(12.0), [point(-60.0, -60.0)]).gaps == [37]
 }
 
-test "so does an oblong one" {
+test "a finely dotted oblong border takes pins at its corners" {
   set_time_limit(120s)
   (outer, dots) = (corners(140.5, 97.0), each(1, 50_000, 75_000))
   frame = Frame.point_to_point(dotted(corners(124.5, 81.0), dots), dotted(outer, dots))

@@ -128,7 +128,7 @@ test "unequal factors leave half a turn of the symmetry at most" {
   expect curve.stretched(1.0, each(0.5, 1.0 + 1e-12, 1e-30)).symmetry == :order(left)
 }
 
-test "factors that are equal but for rounding keep all of it" {
+test "factors that are equal but for rounding keep the whole symmetry" {
   curve = each(star(), Curve([arm(1.0, 1)]), Curve([arm(1.0, 1), arm(1e-30, -1)]))
   expect curve.stretched(0.1, 0.3).stretched(3.0, 1.0).symmetry == curve.symmetry
 }
@@ -277,7 +277,7 @@ test "a stretched circle's copies share out a whole gap" {
   expect are_turned_by(Band.weave(ellipse, ring(), 3, 0.01), 60.0)
 }
 
-test "so do those of a curve whose order a stretch has raised" {
+test "copies share out a whole gap where a stretch has raised the order" {
   again = Curve(model.stretched(pair(:inside(96), 36, 20.0).arms(), 1.0, 0.5)).stretched(1.0, 2.0)
   expect again.symmetry == :order(8) and are_turned_by(Band.weave(again, ring(), 4, 0.01), 11.25)
 }

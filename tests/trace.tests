@@ -24,7 +24,7 @@ test "a polyline is within the tolerance" (others: [SmallArm; 3], halvings: Halv
   expect follows(Curve(arms), arms, 16.0.ldexp(-halvings))
 }
 
-test "so it is for a stretched curve" (
+test "a stretched curve's polyline is within the tolerance" (
   others: [SmallArm; 3],
   tenths: [Tenths; 2],
   halvings: Halvings,
@@ -33,7 +33,7 @@ test "so it is for a stretched curve" (
   expect follows(Curve(arms).stretched(x, y), stretched(arms, x, y), 16.0.ldexp(-halvings))
 }
 
-test "so it is at cusps, at reversals, through the center and round small fast loops" {
+test "a polyline is within the tolerance at cusps, reversals, the center and small fast loops" {
   arms: List<Arm> = each(
     pair(:inside(4), 1, 1.0).arms(),
     pair(:outside(1), 1, 1.0).arms(),

@@ -24,7 +24,7 @@ fn draws_or_refuses(curve: Curve, tolerance: F64) -> Bool {
   (traced + band.strands + pinned.strands).all(polyline => is_drawable(polyline))
 }
 
-test "any arms" (given: [(F64, Int, Int, F64)], tolerance: F64) {
+test "any arms are drawn or refused" (given: [(F64, Int, Int, F64)], tolerance: F64) {
   curve = Curve(given.map(((length, top, bottom, start_degrees)) => {
     Arm { length, speed: Ratio(top, bottom), start_degrees }
   })) catch _ {
@@ -37,7 +37,7 @@ test "any arms" (given: [(F64, Int, Int, F64)], tolerance: F64) {
 type Exponent = Int where -1074 <= it <= 1023
 type Shrink = Int where 0 <= it <= 60
 
-test "arms of very different sizes" (
+test "arms of very different sizes are drawn or refused" (
   size: Exponent,
   given: [(Shrink, i8, u8); 3],
   fineness: Shrink,
@@ -50,13 +50,21 @@ test "arms of very different sizes" (
   expect draws_or_refuses(curve, 1.0.ldexp(each(size, 0) - fineness))
 }
 
-test "any gears" (given: [(Track, Int, F64)], radius_per_tooth: F64, tolerance: F64) {
+test "any gears are drawn or refused" (
+  given: [(Track, Int, F64)],
+  radius_per_tooth: F64,
+  tolerance: F64,
+) {
   stages = given.map(((track, wheel, pen_offset)) => Stage { track, wheel, pen_offset })
   curve = Gears { stages, radius_per_tooth }.curve() catch _ { return }
   expect draws_or_refuses(curve, tolerance)
 }
 
-test "any stretches" (others: [SmallArm; 3], given: [(F64, F64); 2], tolerance: F64) {
+test "a curve is drawn or refused after any stretches" (
+  others: [SmallArm; 3],
+  given: [(F64, F64); 2],
+  tolerance: F64,
+) {
   var curve = Curve(arms_of(others))
   for (x, y) in given {
     curve = curve.stretched(x.abs(), y.abs()) catch _ { continue }
@@ -85,12 +93,12 @@ test "an oval is drawn however thin it is, at any size" {
   )
 }
 
-test "a swing that's squeezed along its own line" (shrink: Shrink) {
+test "a swing that's squeezed along its own line is drawn or refused" (shrink: Shrink) {
   swing = Curve([arm(2.0, 1), arm(2.0, -1), arm(1.0, 4), arm(1.0, -4)])
   expect draws_or_refuses(swing.stretched(1.0.ldexp(-shrink), 1.0), 0.1)
 }
 
-test "outlines of any size, anywhere" (
+test "outlines of any size, anywhere, take a band or are refused" (
   size: Exponent,
   hole: Shrink,
   offset: Shrink,
@@ -121,7 +129,10 @@ test "outlines of any size, anywhere" (
   expect is_drawable(pinned.strands[0])
 }
 
-test "any petals and pins" (petals: Petals, given: [(F64, F64)]) {
+test "any petals and pins give a band between its outlines, or are refused" (
+  petals: Petals,
+  given: [(F64, F64)],
+) {
   (inner, outer) = (Outline.rectangle(30.0, 10.0, 4.0, 2), Outline.rectangle(40.0, 20.0, 0.0, 2))
   (curve, frame) = (pair(:inside(5), 2, 3.0).curve(), Frame.point_to_point(inner, outer))
   pins = given.map(((x, y)) => point(x, y))
@@ -153,7 +164,9 @@ test "a fraction of 0/0 doesn't give a point that isn't a number" {
   expect is_finite_or_refused(() => [curve.point_at(F64.nan())])
 }
 
-test "any numbers, for the calls that give points directly" (drawn: [F64; 2]) {
+test "point_at and the outlines' shapes give finite points or refuse, for any numbers" (
+  drawn: [F64; 2],
+) {
   a = each(drawn[0], F64.max_value(), F64.infinity())
   b = each(drawn[1], F64.max_value() / 2, F64.nan())
   curve = pair(:inside(5), 2, 1.0).curve()
