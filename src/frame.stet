@@ -52,7 +52,7 @@ pub fn Frame.around(inner: Outline, outer: Outline, center: Point = origin) -> F
 // borders, whose loops rays would slant, and shapes that have no center.
 //
 // Closing pairs, in which both points repeat their outline's first, are left out. But all except
-// the last of them stay if that makes a frame.
+// the last of them stay if that makes a frame, since users' drawings depend on such frames.
 pub fn Frame.point_to_point(inner: Outline, outer: Outline) -> Frame fails Problem {
   Pairs { open, closing } = Pairs.of(inner, outer)
   if closing > 1 and Frame.if_joinable(inner, outer, open + closing - 1) is some(frame) {
